@@ -1,0 +1,16 @@
+// The reasons for which a run is set aside. Lines and fields are counted from 1.
+
+pub type Rejection =
+  | unreadable(reason: Text)
+  | missing_field(line: Int, field: Int)
+  | not_a_number(line: Int, field: Int, found: Text)
+  | extra_field(line: Int, expected: Int)
+
+pub fn Rejection.message(self) -> Text {
+  match self {
+    :unreadable(reason) => "it can't be read: {reason}"
+    :missing_field(line, field) => "line {line}: field {field} is missing"
+    :not_a_number(line, field, found) => "line {line}: field {field} isn't a number: \"{found}\""
+    :extra_field(line, expected) => "line {line}: there are more than {expected} fields"
+  }
+}
