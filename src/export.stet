@@ -1,10 +1,9 @@
 // Reads the text that a calorimeter exports.
+import ./columns { Columns, Units }
 import ./rejection { Rejection }
 
 // One row of an export. The heat flow's unit doesn't matter, since it cancels in the conversion.
 pub data Sample { line: Int, seconds: F64, kelvin: F64, heat_flow: F64 }
-
-const zero_celsius = 273.15
 
 // A line that is neither blank nor a comment.
 data Row { line: Int, text: Str }
@@ -65,17 +64,30 @@ pub fn decode(contents: [u8]) -> Text {
   if contents.utf8() is some(text) { text } else { Text.from_latin1(contents) }
 }
 
-pub fn parse(text: Str) -> List<Sample> {
+fn read_sample(fields: [Str], layout: Columns, line: Int) -> Sample {
+  numbers = read_numbers(fields, layout.width, line)
+  Sample {
+    line,
+    seconds: numbers[layout.time] * layout.units.time.seconds,
+    kelvin: numbers[layout.temperature] + layout.units.temperature.zero_in_kelvin,
+    heat_flow: numbers[layout.heat_flow],
+  }
+}
+
+// The first row is a header if it has no number in it. It then has to name the columns, so a
+// spoiled row can't pass for one.
+pub fn parse(text: Str, assumed: Units) -> List<Sample> {
   rows = rows_of(text.lines())
   first = rows.first() else return []
   separator = separator_of(first.text)
-  rows.map(row => {
-    numbers = read_numbers(separator.fields(row.text), 3, row.line)
-    Sample {
-      line: row.line,
-      seconds: numbers[0] * 60.0,
-      kelvin: numbers[1] + zero_celsius,
-      heat_flow: numbers[2],
-    }
-  })
+  names = separator.fields(first.text)
+  has_header = names.all(name => name.to_float() is none)
+  layout = if has_header {
+    columns.from_header(names, first.line, assumed)
+  } else {
+    columns.without_header(assumed)
+  }
+
+  body = if has_header { rows[1..] } else { rows[..] }
+  body.map(row => read_sample(separator.fields(row.text), layout, row.line))
 }

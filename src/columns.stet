@@ -1,0 +1,71 @@
+// Works out which column of an export holds what, and in which unit.
+import ./rejection { Rejection }
+
+pub table TimeUnit | seconds: F64 | spellings: Str {
+  min              | 60.0         | "min mins minute minutes"
+  s                | 1.0          | "s sec secs second seconds"
+}
+
+pub table TemperatureUnit | zero_in_kelvin: F64 | spellings: Str {
+  celsius                 | 273.15              | "c degc celsius"
+  kelvin                  | 0.0                 | "k kelvin"
+}
+
+pub data Units { time: TimeUnit = :min, temperature: TemperatureUnit = :celsius }
+
+// How many fields a row has, and the positions of the three that are used.
+pub data Columns { width: Size, time: Size, temperature: Size, heat_flow: Size, units: Units }
+  where time < width and temperature < width and heat_flow < width
+
+pub fn without_header(units: Units) -> Columns {
+  Columns { width: 3, time: 0, temperature: 1, heat_flow: 2, units }
+}
+
+// Returns the ASCII words of a column's name, so "Temp./°C" has "Temp" and "C".
+fn words_of(name: Str) -> List<Text> {
+  spaced = Text.from_latin1(name.bytes.map(byte => if byte.is_letter() { byte } else { ' ' }))
+  spaced.words().map(word => Text(word))
+}
+
+// The symbols t and T differ only in their case.
+fn means_time(word: Str) -> Bool { word == "t" or word.lower_ascii() == "time" }
+
+fn means_temperature(word: Str) -> Bool { word == "T" or word.lower_ascii().starts_with("temp") }
+
+fn names_heat_flow(words: [Text]) -> Bool {
+  words.join("").lower_ascii().contains("heatflow")
+    or words.any(word => word.lower_ascii() is "dsc" | "hf" | "q")
+}
+
+// A unit is the last word of a name, unless that word is the quantity itself.
+fn unit_word(words: [Text], means_quantity: fn(Str) -> Bool) -> Text? {
+  last = try words.last()
+  if means_quantity(last) { none } else { last.lower_ascii() }
+}
+
+// Reads a header. A unit that it states takes the place of the one in `assumed`.
+pub fn from_header(names: [Str], line: Int, assumed: Units) -> Columns {
+  words = names.map(words_of)
+  time = words.find_where(name => name.any(word => means_time(word)))
+    else fail Rejection.missing_column(line, "time")
+  temperature = words.find_where(name => name.any(word => means_temperature(word)))
+    else fail Rejection.missing_column(line, "temperature")
+  heat_flow = words.find_where(name => names_heat_flow(name))
+    else fail Rejection.missing_column(line, "heat flow")
+  if time == temperature or time == heat_flow or temperature == heat_flow {
+    fail Rejection.shared_column(line)
+  }
+
+  var units = assumed
+  if unit_word(words[time], means_time) is some(word) {
+    units.time = TimeUnit.all.first_where(unit => unit.spellings.words().has(word))
+      else fail Rejection.unknown_unit(line, names[time])
+  }
+
+  if unit_word(words[temperature], means_temperature) is some(word) {
+    units.temperature = TemperatureUnit.all.first_where(unit => unit.spellings.words().has(word))
+      else fail Rejection.unknown_unit(line, names[temperature])
+  }
+
+  Columns { width: names.size, time, temperature, heat_flow, units }
+}
