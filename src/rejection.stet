@@ -1,4 +1,5 @@
 // The reasons for which a run is set aside. Lines and fields are counted from 1.
+import printf
 
 pub type Rejection =
   | unreadable(reason: Text)
@@ -8,6 +9,17 @@ pub type Rejection =
   | missing_field(line: Int, field: Int)
   | not_a_number(line: Int, field: Int, found: Text)
   | extra_field(line: Int, expected: Int)
+  | too_few_rows(needed: Int)
+  | below_absolute_zero(line: Int)
+  | time_goes_back(line: Int)
+  | no_time_passes
+  | too_large
+  | rate_not_positive(rate: F64)
+  | no_peak
+  | conversion_decreases(line: Int, amount: F64)
+  | conversion_above_one(line: Int, amount: F64)
+
+fn rounded(number: F64) -> Text { printf.format_double(number, 'g', 3) }
 
 pub fn Rejection.message(self) -> Text {
   match self {
@@ -18,5 +30,16 @@ pub fn Rejection.message(self) -> Text {
     :missing_field(line, field) => "line {line}: field {field} is missing"
     :not_a_number(line, field, found) => "line {line}: field {field} isn't a number: \"{found}\""
     :extra_field(line, expected) => "line {line}: there are more than {expected} fields"
+    :too_few_rows(needed) => "it has fewer than {needed} rows"
+    :below_absolute_zero(line) => "line {line}: the temperature isn't above absolute zero"
+    :time_goes_back(line) => "line {line}: the time is earlier than in the row before"
+    :no_time_passes => "every row has the same time"
+    :too_large => "its numbers are too large to compute with"
+    :rate_not_positive(rate) => "its heating rate, {rounded(rate)} K/min, isn't positive"
+    :no_peak => "there's no net heat between the curve and the baseline"
+    :conversion_decreases(line, amount) =>
+      "line {line}: the conversion decreases, by {rounded(amount)}"
+    :conversion_above_one(line, amount) =>
+      "line {line}: the conversion goes above one, by {rounded(amount)}"
   }
 }

@@ -1,0 +1,27 @@
+import ./synthetic { ramp }
+
+test "each baseline leaves the same peak" {
+  expected = [0.0, 0.125, 0.5, 0.875, 1.0]
+  expect conversions(ramp([0.0, 2.0, 4.0, 2.0, 0.0]), :zero) == expected
+  expect conversions(ramp([7.0, 9.0, 11.0, 9.0, 7.0]), :flat) == expected
+  expect conversions(ramp([7.0, 10.0, 13.0, 12.0, 11.0]), :linear) == expected
+}
+
+test "a peak may point down" {
+  expect conversions(ramp([0.0, -2.0, -4.0, -2.0, 0.0]), :zero) == [0.0, 0.125, 0.5, 0.875, 1.0]
+}
+
+test "rows needn't be evenly spaced" {
+  var samples = ramp([0.0, 3.0, 4.0])
+  samples[2].seconds = 240.0
+  expect conversions(samples, :linear) == [0.0, 0.25, 1.0]
+}
+
+test "rounding doesn't put a row below a sloping baseline" {
+  heat_flows = [0.1, 0.2, 0.3, 0.4, 0.5, 1.6, 0.7, 0.8, 0.9, 1.0, 1.1]
+  expect conversions(ramp(heat_flows), :linear)
+    == [0.0, 0.0, 0.0, 0.0, 0.0, 0.5, 1.0, 1.0, 1.0, 1.0, 1.0]
+}
+
+expect conversions(ramp([1.0, 2.0, 3.0]), :linear) fails Rejection.no_peak
+expect conversions(ramp([0.0, 1e308, 0.0]), :zero) fails Rejection.too_large

@@ -1,0 +1,70 @@
+// A run that can be trusted. Only this module can make one, and a fit takes nothing else.
+import math
+import ./export { Sample }
+import ./integrate { Baseline }
+import ./rejection { Rejection }
+
+pub data Point { line: Int, seconds: F64, kelvin: F64, conversion: F64 }
+
+// `rate` is the heating rate in kelvins a minute.
+pub type Run { pub readonly name: Text, pub readonly rate: F64, pub readonly points: List<Point> }
+  claim @rate > 0.0
+  claim every point in @points { point.conversion <= 1.0 }
+  claim every i in 1..@points.size { @points[i - 1].conversion <= @points[i].conversion }
+
+// A peak needs a row on each side of it.
+const fewest_rows = 3
+
+fn check_samples(samples: [Sample]) {
+  if samples.size < fewest_rows { fail Rejection.too_few_rows(fewest_rows) }
+  for i, sample in samples {
+    if sample.kelvin <= 0.0 { fail Rejection.below_absolute_zero(sample.line) }
+    if i > 0 and sample.seconds < samples[i - 1].seconds {
+      fail Rejection.time_goes_back(sample.line)
+    }
+  }
+
+  if samples[0].seconds == samples[samples.size - 1].seconds { fail Rejection.no_time_passes }
+}
+
+// Returns the least-squares slope of temperature against time. Temperatures are taken from the
+// first one, so that a constant temperature gives exactly 0.
+fn heating_rate(samples: [Sample]) -> F64 {
+  middle = math.sum_of(samples, sample => sample.seconds) / F64(samples.size)
+  start = samples[0].kelvin
+  rise = math.sum_of(samples, sample => (sample.seconds - middle) * (sample.kelvin - start))
+  60.0 * rise / math.sum_of(samples, sample => (sample.seconds - middle).powi(2))
+}
+
+fn check_conversion(points: [Point]) {
+  claim succeeds
+    == ((every point in points { point.conversion <= 1.0 })
+      and (every i in 1..points.size { points[i - 1].conversion <= points[i].conversion }))
+
+  // Both tests are negated so that a NaN doesn't pass.
+  for i, point in points {
+    if not (point.conversion <= 1.0) {
+      fail Rejection.conversion_above_one(point.line, point.conversion - 1.0)
+    }
+
+    if i > 0 and not (points[i - 1].conversion <= point.conversion) {
+      fail Rejection.conversion_decreases(point.line, points[i - 1].conversion - point.conversion)
+    }
+  }
+}
+
+pub fn Run.new(name: Str, samples: [Sample], baseline: Baseline) -> Run {
+  check_samples(samples)
+  rate = heating_rate(samples)
+  if not rate.is_finite() { fail Rejection.too_large }
+  if rate <= 0.0 { fail Rejection.rate_not_positive(rate) }
+
+  conversions = integrate.conversions(samples, baseline)
+  points = List.filled_by(samples.size, i => {
+    Sample { line, seconds, kelvin, .. } = samples[i]
+    Point { line, seconds, kelvin, conversion: conversions[i] }
+  })
+
+  check_conversion(points)
+  Run { name, rate, points }
+}
