@@ -1,12 +1,14 @@
 // The command line, the files and the exit codes. No other module uses a port.
 import cli
 import io
-import printf
+import system
 import ./columns { TemperatureUnit, TimeUnit, Units }
 import ./export
 import ./integrate { Baseline }
 import ./rejection { Rejection }
+import ./report { SetAside }
 import ./run { Run }
+import ./series { Series }
 
 // Fits reaction models to DSC curves that were measured at several heating rates.
 data Options {
@@ -31,12 +33,51 @@ fn load(file: cli.File, options: Options) -> Run {
   Run(file.text(), export.parse(export.decode(contents), units), options.baseline)
 }
 
-fn main() -> u8 {
-  options = cli.read<Options>("kinfit") catch e { return cli.report(e) }
+data Screened { accepted: List<Run> = [], set_aside: List<SetAside> = [] }
+
+fn screen(options: Options) -> Screened {
+  // Each file is either accepted or set aside.
+  claim result.accepted.size + result.set_aside.size == options.files.size
+
+  var screened = Screened {}
   for file in options.files {
-    outcome = "{load(file, options).rate} K/min" catch rejection { rejection.message() }
-    Console.print(printf.replace_control_chars("{file.text()}: {outcome}"))
+    run = load(file, options) catch rejection {
+      screened.set_aside.push(SetAside { name: file.text(), rejection })
+      continue
+    }
+
+    screened.accepted.push(run)
   }
 
-  0
+  screened
+}
+
+table Exit        | code: u8 {
+  all_runs_fitted | 0
+  some_set_aside  | 1
+  nothing_fitted  | 2
+  output_lost     | 3
+}
+
+fn complain(message: Str) { Log.line("kinfit: {system.unquoted_line(message)}") }
+
+fn analyze(options: Options) -> Exit {
+  Screened { accepted, set_aside } = screen(options)
+  for run in set_aside { complain(run.message()) }
+  series = Series(accepted) catch refusal {
+    complain(refusal.message())
+    return :nothing_fitted
+  }
+
+  io.write_stdout(report.runs(series, set_aside)) catch e {
+    complain("the output is incomplete: {e}")
+    return :output_lost
+  }
+
+  if set_aside.is_empty() { :all_runs_fitted } else { :some_set_aside }
+}
+
+fn main() -> u8 {
+  options = cli.read<Options>("kinfit") catch e { return cli.report(e) }
+  analyze(options).code
 }

@@ -1,20 +1,85 @@
 // These tests run the real main on a simulated machine.
-import server/scenarios { CommandResult, run_command }
+import server/scenarios { CommandResult, run_command, start_command, write_file }
 
-test "each file is read, or rejected with its reason" with scenarios {
-  scenarios.run(
-    main,
-    autostart: false,
-    files: [("a", "0,20,0\n1,30,1\n2,40,0"), ("b", "0,x,0\n")],
-    () => {
-      expect run_command("-b zero a b c") == CommandResult {
-        stdout: """
-          a: 10 K/min
-          b: line 1: field 2 isn't a number: "x"
-          c: it can't be read: no such file or folder
+fn with_tool(scene: fn()) {
+  scenarios.run(main, autostart: false, scene: () => {
+    write_file("slow", "0,20,0\n1,25,1\n2,30,3\n3,35,1\n4,40,0\n")
+    write_file("fast", "0,20,0\n1,30,1\n2,40,3\n3,50,1\n4,60,0\n")
+    scene()
+  })
+}
 
-          """,
-      }
-    },
-  )
+fn refused(messages: [Str]) -> CommandResult {
+  CommandResult { exit_code: 2, stderr: messages.map(message => "kinfit: {message}\n").join("") }
+}
+
+table Spoiled | rows: Str                 | reason: Str {
+  missing     | "0,20,0\n1,,1\n2,60,0"    | "line 2: field 2 is missing"
+  escape      | "0,20,0\n1,40,\u{1b}"     | "line 2: field 3 isn't a number: \"\u{fffd}\""
+  cooling     | "0,60,0\n1,40,1\n2,20,0"  | "its heating rate, -20 K/min, isn't positive"
+  decreasing  | "0,20,0\n1,40,-1\n2,60,4" | "line 2: the conversion decreases, by 0.5"
+  above_one   | "0,20,4\n1,40,0\n2,60,-2" | "line 2: the conversion goes above one, by 1"
+  empty       | ""                        | "it has fewer than 3 rows"
+}
+
+test "a run that's set aside is named, and changes nothing else" with scenarios {
+  spoiled = each(Spoiled.all)
+  with_tool(() => {
+    write_file("bad", spoiled.rows)
+    notice = "bad is set aside: {spoiled.reason}\n"
+    without = run_command("-b zero slow fast")
+    expect without.exit_code == 0 and without.stderr == ""
+
+    outcome = run_command("-b zero fast bad slow")
+    expect outcome.exit_code == 1 and outcome.stderr == "kinfit: {notice}"
+    expect outcome.stdout.contains(notice)
+    expect outcome.stdout.replace(notice, "") == without.stdout
+  })
+}
+
+test "nothing is fitted if only one rate remains" with scenarios {
+  with_tool(() => {
+    expect run_command("-b zero slow gone") == refused([
+      "gone is set aside: it can't be read: no such file or folder",
+      "a fit needs two heating rates or more, and has 1",
+    ])
+  })
+}
+
+test "a repeated rate stops the command, unless one of its runs is set aside" with scenarios {
+  with_tool(() => {
+    write_file("again", "0,20,0\n1,25,1\n2,30,0\n")
+    expect run_command("-b zero slow fast again")
+      == refused(["the heating rate 5 K/min is repeated, in slow and again"])
+
+    write_file("again", "0,20,0\n1,25,-1\n2,30,4\n")
+    expect run_command("-b zero slow fast again").exit_code == 1
+  })
+}
+
+test "the options give the units of a file that has no header" with scenarios {
+  with_tool(() => {
+    outcome = run_command("-b zero --time-unit s --temperature-unit kelvin slow fast")
+    expect outcome.stdout.starts_with("""
+      Runs
+      file  K/min  rows  from K   to K
+      slow    300     5   20.00  40.00
+      fast    600     5   20.00  60.00
+      """)
+  })
+}
+
+test "the command needs a baseline and two files" with scenarios {
+  with_tool(() => {
+    outcome = run_command(each("slow fast", "-b zero slow", "-b spline slow fast"))
+    expect outcome.exit_code == 2 and outcome.stdout == ""
+  })
+}
+
+test "output that can't be written is reported" with scenarios {
+  with_tool(() => {
+    process = start_command("-b zero slow fast")
+    process.close_output()
+    expect process.wait_for_exit(1m) == 3
+  })
 }

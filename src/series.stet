@@ -1,0 +1,43 @@
+// The runs that are fitted together.
+import printf
+import ./run { Run }
+
+// The runs are in order of heating rate.
+pub type Series { pub readonly runs: List<Run> }
+  claim @runs.size >= 2
+  claim every j in 0..@runs.size {
+    every i in 0..j { @runs[i].rate != @runs[j].rate }
+  }
+
+pub type Refusal = too_few_rates(count: Int) | repeated_rate(rate: F64, first: Text, second: Text)
+
+pub fn rate_text(rate: F64) -> Text { printf.format_double(rate, 'g', 4) }
+
+pub fn Refusal.message(self) -> Text {
+  match self {
+    :too_few_rates(count) => "a fit needs two heating rates or more, and has {count}"
+    :repeated_rate(rate, first, second) =>
+      "the heating rate {rate_text(rate)} K/min is repeated, in {first} and {second}"
+  }
+}
+
+// Rates are measured, so two runs of one program differ a little.
+const rate_tolerance = 0.02
+
+fn is_same_rate(a: F64, b: F64) -> Bool { a == b or (a - b).abs() <= rate_tolerance * max(a, b) }
+
+pub fn Series.new(accepted: [Run]) -> Series {
+  claim if succeeds { is_permutation(result.runs, accepted) }
+
+  if accepted.size < 2 { fail Refusal.too_few_rates(accepted.size) }
+  runs = accepted.sorted_by(run => run.rate)
+  for j, run in runs {
+    for earlier in runs[..j] {
+      if is_same_rate(earlier.rate, run.rate) {
+        fail Refusal.repeated_rate(earlier.rate, earlier.name, run.name)
+      }
+    }
+  }
+
+  Series { runs }
+}

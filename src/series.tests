@@ -1,0 +1,34 @@
+import ./synthetic { ramp }
+
+fn series_at(rates: [F64]) -> Series {
+  Series(List.filled_by(rates.size, i => Run("run{i}", ramp([0.0, 1.0, 0.0], rates[i]), :zero)))
+}
+
+fn outcome(rates: [F64]) -> Text {
+  series_at(rates).runs.map(run => run.name).join(" ") catch e {
+    match e {
+      Refusal(refusal) => refusal.message()
+      else => panic("the test's run is sound")
+    }
+  }
+}
+
+expect outcome([20.0, 5.0, 10.0]) == "run1 run2 run0"
+expect outcome([5.0]) == "a fit needs two heating rates or more, and has 1"
+expect outcome([]) == "a fit needs two heating rates or more, and has 0"
+
+test "a repeated rate is refused by name" {
+  expect outcome([10.0, 5.0, 10.0]) == "the heating rate 10 K/min is repeated, in run0 and run2"
+}
+
+test "rates within 2% are the same" {
+  expect outcome([10.0, 9.81]) == "the heating rate 9.81 K/min is repeated, in run1 and run0"
+  expect outcome([10.0, 9.79]) == "run1 run0"
+}
+
+type Rate = Int where 1 <= it <= 8
+
+test "any two or more different rates are accepted" (rates: List<Rate>) {
+  is_accepted = outcome(rates.map(rate => F64(rate))).starts_with("run")
+  expect is_accepted == (rates.size >= 2 and Set.of(rates).size == rates.size)
+}
