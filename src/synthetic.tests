@@ -10,3 +10,62 @@ pub fn ramp(heat_flows: [F64], rate: F64 = 10.0) -> List<Sample> {
     heat_flow: heat_flows[i],
   })
 }
+
+// A reaction, written from the textbook equations and sharing no code with the program's models.
+pub type Mechanism =
+  | order(n: F64)
+  | avrami(m: F64)
+  | kamal(n: F64, m: F64, k: F64)
+  | sestak_berggren(n: F64, m: F64)
+
+pub data Reaction { energy: F64, ln_prefactor: F64, mechanism: Mechanism }
+
+fn Mechanism.f(self, a: F64) -> F64 {
+  if a >= 1.0 { return 0.0 }
+  match self {
+    :order(n) => (1.0 - a).pow(n)
+    :avrami(m) => m * (1.0 - a) * (-((-a).log1p())).pow(1.0 - 1.0 / m)
+    :kamal(n, m, k) => (1.0 + k * a.pow(m)) * (1.0 - a).pow(n)
+    :sestak_berggren(n, m) => a.pow(m) * (1.0 - a).pow(n)
+  }
+}
+
+// The conversion after a tiny exposure. Two of the mechanisms would never leave exactly 0.
+fn Mechanism.seed(self, exposure: F64) -> F64 {
+  match self {
+    :order(_) | :kamal(_, _, _) => exposure
+    :avrami(m) => exposure.pow(m)
+    :sestak_berggren(_, m) => ((1.0 - m) * exposure).pow(1.0 / (1.0 - m))
+  }
+}
+
+fn Reaction.k(self, kelvin: F64) -> F64 {
+  (@ln_prefactor - 1000.0 * @energy / (8.314462618 * kelvin)).exp()
+}
+
+pub data Simulated { samples: List<Sample>, conversions: List<F64> }
+
+// Heats from 250 K with a row every kelvin until the reaction is over, by Runge-Kutta steps in
+// time. The heat flow is the reaction's rate.
+pub fn Reaction.heat(self, rate: F64) -> Simulated {
+  step = 60.0 / rate / 10.0
+  var a = @mechanism.seed(@k(250.0) * step), out = Simulated { samples: [], conversions: [] }
+  for row in 0..1000 {
+    kelvin = 250.0 + F64(row)
+    heat_flow = @k(kelvin) * @mechanism.f(a)
+    out.samples.push(Sample { line: row + 1, seconds: F64(row) * 60.0 / rate, kelvin, heat_flow })
+    out.conversions.push(min(a, 1.0))
+    if a > 0.99999 { break }
+
+    for tenth in 0..10 {
+      start = kelvin + F64(tenth) / 10.0
+      k1 = @k(start) * @mechanism.f(a)
+      k2 = @k(start + 0.05) * @mechanism.f(a + step / 2.0 * k1)
+      k3 = @k(start + 0.05) * @mechanism.f(a + step / 2.0 * k2)
+      k4 = @k(start + 0.1) * @mechanism.f(a + step * k3)
+      a += step / 6.0 * (k1 + 2.0 * k2 + 2.0 * k3 + k4)
+    }
+  }
+
+  out
+}
