@@ -8,7 +8,7 @@ import extra/dual { Elementary }
 import ./models { Family, Values }
 import ./run { Point }
 
-const gas_constant = 8.31446261815324e-3  // kJ/(mol K)
+pub const gas_constant = 8.31446261815324e-3  // kJ/(mol K)
 
 // Returns the exposure at each point, by Simpson's rule along the measured temperatures.
 pub fn exposures<T: Elementary>(values: Values<T>, points: [Point]) -> List<T> {
@@ -94,3 +94,5 @@ pub fn MasterCurve.conversion<T: Elementary>(self, exposure: T) -> T {
 pub fn MasterCurve.conversions<T: Elementary>(self, values: Values<T>, points: [Point]) -> List<T> {
   exposures(values, points).map(exposure => @conversion(exposure))
 }
+
+pub fn MasterCurve.exposure_at_half<T: Elementary>(self) -> T { @cells[cell_count / 2].start }
