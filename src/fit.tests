@@ -2,14 +2,6 @@ import random
 import ./export
 import ./synthetic { Mechanism, Reaction, ramp }
 
-fn series_of(reaction: Reaction) -> Series {
-  runs = [2.0, 5.0, 20.0].map(rate => {
-    Run("{rate}", reaction.heat(rate).samples, :zero) catch _ { panic("the run is sound") }
-  })
-
-  Series(runs) catch _ { panic("the rates differ") }
-}
-
 fn fitted(model: Model, series: Series) -> Fit {
   fit_model(model, series) else panic("the numbers are ordinary")
 }
@@ -38,7 +30,7 @@ test "each model recovers the parameters that made its curves" {
   n = 0.7 + 1.5 * rng.float()
   (mechanism, shape) = example_of(model, n, 0.1 + 0.6 * rng.float(), 3.0 + 40.0 * rng.float())
 
-  fit = fitted(model, series_of(Reaction { energy, ln_prefactor, mechanism }))
+  fit = fitted(model, Reaction { energy, ln_prefactor, mechanism }.series())
   expect fit.has_converged and fit.rms_residual < 1e-3
   expect fit.estimates[0].value.is_near(energy, 0.002 * energy)
   expect fit.estimates[1].value.is_near(ln_prefactor, 0.1)
@@ -47,7 +39,7 @@ test "each model recovers the parameters that made its curves" {
 
 test "a model fits at least as well as its special cases" {
   mechanism = each(Mechanism.order(1.0), :order(1.7), :avrami(2.6), :kamal(1.5, 0.8, 25.0))
-  series = series_of(Reaction { energy: 75.0, ln_prefactor: 15.0, mechanism })
+  series = Reaction { energy: 75.0, ln_prefactor: 15.0, mechanism }.series()
   rms = Model.all.map(model => fitted(model, series).rms_residual)
   nested: List<(Model, Model)> = [
     (:nth_order, :first_order),
@@ -66,7 +58,7 @@ test "a model fits at least as well as its special cases" {
 
 // With two parameters, J'J can be inverted by hand, here from differences of the residuals.
 test "the standard errors and the correlation match a plain calculation" {
-  series = series_of(Reaction { energy: 75.0, ln_prefactor: 15.0, mechanism: :order(1.2) })
+  series = Reaction { energy: 75.0, ln_prefactor: 15.0, mechanism: :order(1.2) }.series()
   fit = fitted(:first_order, series)
   energy = fit.estimates[0].value
   ln_prefactor = fit.estimates[1].value

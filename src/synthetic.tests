@@ -1,5 +1,7 @@
 // Curves for the other tests.
 import ./export { Sample }
+import ./run { Run }
+import ./series { Series }
 
 // Returns a row a minute, from 300 K.
 pub fn ramp(heat_flows: [F64], rate: F64 = 10.0) -> List<Sample> {
@@ -68,4 +70,12 @@ pub fn Reaction.heat(self, rate: F64) -> Simulated {
   }
 
   out
+}
+
+pub fn Reaction.series(self) -> Series {
+  runs = [2.0, 5.0, 20.0].map(rate => {
+    Run("{rate}", @heat(rate).samples, :zero) catch _ { panic("the run is sound") }
+  })
+
+  Series(runs) catch _ { panic("the rates differ") }
 }

@@ -1,0 +1,37 @@
+import ./fit { Estimate }
+import ./synthetic { Mechanism, Reaction }
+
+fn fit_with(model: Model, rms_residual: F64) -> Fit {
+  estimates =
+    model.parameters().map(parameter => Estimate { parameter, value: 1.0, standard_error: none })
+  Fit { model, estimates, correlation: none, has_converged: true, residuals: [], rms_residual }
+}
+
+fn order_of(scores: [(Model, F64)]) -> Text {
+  rank(scores.map(((model, rms)) => fit_with(model, rms))).map(fit => fit.model.code).join(" ")
+}
+
+test "the lower residual comes first, however many parameters it takes" {
+  expect order_of([(:first_order, 0.010001), (:avrami, 0.3), (:kamal, 0.01)]) == "Cnm F1 Am"
+}
+
+test "a tie goes to the model with fewer parameters" {
+  expect order_of([(:kamal, 0.01), (:nth_order, 0.01), (:avrami_3, 0.01)]) == "A3 Fn Cnm"
+  expect order_of([(:nth_order, 0.0099996), (:first_order, 0.0100004)]) == "F1 Fn"
+}
+
+test "no fit is put behind one that's visibly worse" (scores: List<(Model, u8)>) {
+  ranked = rank(scores.map(((model, score)) => fit_with(model, F64(score) * 1e-7)))
+  for j, fit in ranked {
+    expect ranked[..j].all(earlier => earlier.rms_residual < fit.rms_residual + 1e-6)
+  }
+}
+
+fn winner(mechanism: Mechanism) -> Model {
+  ranking = compare_models(Reaction { energy: 75.0, ln_prefactor: 15.0, mechanism }.series())
+  expect ranking.fits.size == 9 and ranking.unfitted.is_empty()
+  ranking.fits[0].model
+}
+
+expect winner(:avrami(2.6)) == :avrami
+expect winner(:kamal(1.5, 0.6, 25.0)) == :kamal
