@@ -5,6 +5,7 @@ import system
 import ./columns { TemperatureUnit, TimeUnit, Units }
 import ./export
 import ./integrate { Baseline }
+import ./ranking
 import ./rejection { Rejection }
 import ./report { SetAside }
 import ./run { Run }
@@ -12,10 +13,11 @@ import ./series { Series }
 
 // Fits reaction models to DSC curves that were measured at several heating rates.
 data Options {
-  files: Files,                                  // one export for each heating rate
-  baseline: Baseline,                            // what the heat flow would be with no reaction
-  time_unit: TimeUnit = :min,                    // for a file whose header doesn't say
+  files: Files,  // one export for each heating rate
+  baseline: Baseline,  // what the heat flow would be with no reaction
+  time_unit: TimeUnit = :min,  // for a file whose header doesn't say
   temperature_unit: TemperatureUnit = :celsius,  // for a file whose header doesn't say
+  all_rows: Bool,  // print the residuals of every row, and not just of each tenth of conversion
 }
 
 type Files = List<cli.File> where it.size >= 2, "needs a curve for each of two rates or more"
@@ -69,9 +71,15 @@ fn analyze(options: Options) -> Exit {
     return :nothing_fitted
   }
 
-  io.write_stdout(report.runs(series, set_aside)) catch e {
+  ranked = ranking.compare_models(series)
+  io.write_stdout(report.render(series, set_aside, ranked, options.all_rows)) catch e {
     complain("the output is incomplete: {e}")
     return :output_lost
+  }
+
+  if ranked.fits.is_empty() {
+    complain("no model can be evaluated on these runs")
+    return :nothing_fitted
   }
 
   if set_aside.is_empty() { :all_runs_fitted } else { :some_set_aside }

@@ -1,5 +1,6 @@
 // These tests run the real main on a simulated machine.
 import server/scenarios { CommandResult, run_command, start_command, write_file }
+import ./synthetic { Reaction }
 
 fn with_tool(scene: fn()) {
   scenarios.run(main, autostart: false, scene: () => {
@@ -54,6 +55,30 @@ test "a repeated rate stops the command, unless one of its runs is set aside" wi
 
     write_file("again", "0,20,0\n1,25,-1\n2,30,4\n")
     expect run_command("-b zero slow fast again").exit_code == 1
+  })
+}
+
+test "exported curves give back their kinetic triplet" with scenarios {
+  reaction = Reaction { energy: 120.0, ln_prefactor: 25.0, mechanism: :avrami(2.5) }
+  with_tool(() => {
+    var row_count = 0
+    for rate in [5.0, 10.0] {
+      samples = reaction.heat(rate).samples
+      rows = samples.map(row => "{row.seconds},{row.kelvin - 273.15},{-row.heat_flow}\n")
+      write_file("{rate}.csv", "Time (s),Temperature (°C),Heat Flow (W/g)\n{rows.join("")}")
+      row_count += samples.size
+    }
+
+    outcome = run_command("--baseline zero --all-rows 5.csv 10.csv")
+    expect outcome.exit_code == 0
+    sections = outcome.stdout.split_text("\n\n").map(section => section.lines())
+    expect sections.size == 12 and sections[11].size == 2 + row_count
+
+    best = sections[2]
+    expect best[0].starts_with("1. Am: nucleation-growth")
+    values = best[2..5].map(line => line.words().filter_map(word => word.to_float())[0])
+    expect values[0].is_near(120.0, 0.05) and values[1].is_near(25.0, 0.02)
+    expect values[2].is_near(2.5, 0.02)
   })
 }
 

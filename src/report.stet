@@ -1,6 +1,8 @@
 // Lays out the results as text columns.
 import printf
-import unicode
+import unicode { Align }
+import ./fit { Estimate, Fit, root_mean_square }
+import ./ranking { Ranking, millionths }
 import ./rejection { Rejection }
 import ./run { Run }
 import ./series { Series, rate_text }
@@ -11,27 +13,101 @@ pub fn SetAside.message(self) -> Text {
   printf.replace_control_chars("{@name} is set aside: {@rejection.message()}")
 }
 
-// The first column is aligned left, and the others, which hold numbers, right.
-fn columns(heading: [Text], rows: [List<Text>]) -> Text {
-  alignments = List.filled_by(heading.size, i => if i == 0 { unicode.Align.left } else { :right })
-  unicode.format_table(List.filled(1, copy heading) + rows, alignments)
+// The columns at the positions in `words` are aligned left, and those that hold numbers right.
+fn columns(heading: List<Text>, rows: [List<Text>], words: [Int]) -> Text {
+  alignments = List.filled_by(heading.size, i => if words.has(i) { Align.left } else { :right })
+  unicode.format_table(List.filled(1, heading) + rows, alignments)
 }
 
 fn run_row(run: Run) -> List<Text> {
-  first = run.points[0]
-  last = run.points[run.points.size - 1]
+  from = run.points[0].kelvin.to_fixed(2)
+  to = run.points[run.points.size - 1].kelvin.to_fixed(2)
+  [run.name, rate_text(run.rate), "{run.points.size}", from, to]
+}
+
+fn runs_section(series: Series, set_aside: [SetAside]) -> Text {
+  var text = "Runs\n"
+  text += columns(["file", "K/min", "rows", "from K", "to K"], series.runs.map(run_row), [0])
+  for run in set_aside { text += "{run.message()}\n" }
+  text
+}
+
+// This shows the very number that the models are ranked by.
+fn rms_text(rms_residual: F64) -> Text { (F64(millionths(rms_residual)) / 1e6).to_fixed(6) }
+
+fn warning(fit: Fit) -> Text {
+  if not fit.has_converged { return "didn't converge" }
+  if fit.estimates[0].value <= 0.0 { "E isn't positive" } else { "" }
+}
+
+fn ranking_row(rank: Int, fit: Fit) -> List<Text> {
+  var row: List<Text> = ["{rank}", fit.model.code, "{fit.estimates.size}"]
+  row.push(rms_text(fit.rms_residual))
+  for residuals in fit.residuals { row.push(rms_text(root_mean_square(residuals))) }
+  if not warning(fit).is_empty() { row.push(warning(fit)) }
+  row
+}
+
+fn ranking_section(series: Series, ranking: Ranking) -> Text {
+  var heading: List<Text> = ["rank", "model", "parameters", "all runs"]
+  for run in series.runs { heading.push("{rate_text(run.rate)} K/min") }
+  rows = List.filled_by(ranking.fits.size, i => ranking_row(i + 1, ranking.fits[i]))
+
+  var text = "Ranking, by the RMS residual of conversion\n{columns(heading, rows, [1])}"
+  for model in ranking.unfitted { text += "{model.code} can't be evaluated on these runs\n" }
+  text
+}
+
+fn estimate_row(estimate: Estimate) -> List<Text> {
+  error = estimate.standard_error.map(size => printf.format_double(size, 'g', 3))
   [
-    run.name,
-    rate_text(run.rate),
-    "{run.points.size}",
-    first.kelvin.to_fixed(2),
-    last.kelvin.to_fixed(2),
+    estimate.parameter.label,
+    printf.format_double(estimate.value, 'g', 6),
+    error else "undetermined",
   ]
 }
 
-pub fn runs(series: Series, set_aside: [SetAside]) -> Text {
-  var text = "Runs\n"
-  text += columns(["file", "K/min", "rows", "from K", "to K"], series.runs.map(run_row))
-  for run in set_aside { text += "{run.message()}\n" }
-  text
+fn fit_section(rank: Int, fit: Fit) -> Text {
+  var text = "{rank}. {fit.model.code}: {fit.model.title}, f(a) = {fit.model.formula}\n"
+  if not warning(fit).is_empty() { text += "Don't rely on this fit: {warning(fit)}\n" }
+  text += columns(["parameter", "value", "standard error"], fit.estimates.map(estimate_row), [0])
+  text += "prefactor A: {printf.format_double(fit.estimates[1].value.exp(), 'e', 3)} 1/s\n"
+  correlation = fit.correlation.map(value => value.to_fixed(6)) else "undetermined"
+  text + "correlation of E and ln A: {correlation}\n"
+}
+
+// Returns the positions of the first points to reach each tenth of the conversion.
+fn tenths(run: Run) -> List<Int> {
+  var positions = List<Int>()
+  for tenth in 1..10 {
+    positions.push_unique(run.points.partition_point(point => point.conversion < F64(tenth) / 10.0))
+  }
+
+  positions
+}
+
+// Adding 0 turns a negative zero into a plain one.
+fn fraction_text(fraction: F64) -> Text { (fraction.round_to(6) + 0.0).to_fixed(6) }
+
+fn residuals_section(series: Series, fits: [Fit], has_all_rows: Bool) -> Text {
+  var heading: List<Text> = ["K/min", "line", "K", "conversion"], rows = List<List<Text>>()
+  for fit in fits { heading.push(fit.model.code) }
+  for run_index, run in series.runs {
+    for i in if has_all_rows { List.filled_by(run.points.size, at => at) } else { tenths(run) } {
+      point = run.points[i]
+      var row: List<Text> = [rate_text(run.rate), "{point.line}", point.kelvin.to_fixed(2)]
+      row.push(fraction_text(point.conversion))
+      for fit in fits { row.push(fraction_text(fit.residuals[run_index][i])) }
+      rows.push(row)
+    }
+  }
+
+  "Residuals, as measured less predicted conversion\n{columns(heading, rows, [])}"
+}
+
+pub fn render(series: Series, set_aside: [SetAside], ranking: Ranking, has_all_rows: Bool) -> Text {
+  var sections: List<Text> = [runs_section(series, set_aside), ranking_section(series, ranking)]
+  for i, fit in ranking.fits { sections.push(fit_section(i + 1, fit)) }
+  sections.push(residuals_section(series, ranking.fits, has_all_rows))
+  sections.join("\n")
 }

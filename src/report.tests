@@ -1,0 +1,88 @@
+import ./synthetic { ramp }
+
+fn two_runs() -> Series {
+  Series([
+    Run("fast.csv", ramp([0.0, -1.0, 0.0], 10.0), :zero),
+    Run("slow.csv", ramp([0.0, 1.0, 0.0], 2.5), :zero),
+  ]) catch _ {
+    panic("the runs are sound")
+  }
+}
+
+fn two_fits() -> Ranking {
+  good = Fit {
+    model: :first_order,
+    estimates: [
+      Estimate { parameter: :energy, value: 75.12345, standard_error: 0.25 },
+      Estimate { parameter: :ln_prefactor, value: 15.0, standard_error: 0.0625 },
+    ],
+    correlation: 0.9987654,
+    has_converged: true,
+    residuals: [[0.0, 0.03, 0.0], [-1e-9, -0.04, 0.01]],
+    rms_residual: 0.0208167,
+  }
+
+  stuck = Fit {
+    model: :avrami_2,
+    estimates: good.estimates.map(estimate => Estimate { ..estimate, standard_error: none }),
+    correlation: none,
+    has_converged: false,
+    residuals: [[0.0, 0.5, 0.0], [0.0, -0.5, 0.0]],
+    rms_residual: 0.288675,
+  }
+
+  Ranking { fits: [good, stuck], unfitted: [:kamal] }
+}
+
+test "the whole report" {
+  set_aside = SetAside { name: "bad.csv", rejection: :missing_field(7, 2) }
+  expect render(two_runs(), [set_aside], two_fits(), has_all_rows: true) == """
+    Runs
+    file      K/min  rows  from K    to K
+    slow.csv    2.5     3  300.00  305.00
+    fast.csv     10     3  300.00  320.00
+    bad.csv is set aside: line 7: field 2 is missing
+
+    Ranking, by the RMS residual of conversion
+    rank  model  parameters  all runs  2.5 K/min  10 K/min
+       1  F1              2  0.020817   0.017321  0.023805
+       2  A2              2  0.288675   0.288675  0.288675  didn't converge
+    Cnm can't be evaluated on these runs
+
+    1. F1: first order, f(a) = 1-a
+    parameter          value  standard error
+    E (kJ/mol)       75.1235            0.25
+    ln A (A in 1/s)       15          0.0625
+    prefactor A: 3.269e+06 1/s
+    correlation of E and ln A: 0.998765
+
+    2. A2: nucleation-growth, 2D, f(a) = 2 (1-a) (-ln(1-a))^(1/2)
+    Don't rely on this fit: didn't converge
+    parameter          value  standard error
+    E (kJ/mol)       75.1235    undetermined
+    ln A (A in 1/s)       15    undetermined
+    prefactor A: 3.269e+06 1/s
+    correlation of E and ln A: undetermined
+
+    Residuals, as measured less predicted conversion
+    K/min  line       K  conversion         F1         A2
+      2.5     1  300.00    0.000000   0.000000   0.000000
+      2.5     2  302.50    0.500000   0.030000   0.500000
+      2.5     3  305.00    1.000000   0.000000   0.000000
+       10     1  300.00    0.000000   0.000000   0.000000
+       10     2  310.00    0.500000  -0.040000  -0.500000
+       10     3  320.00    1.000000   0.010000   0.000000
+
+    """
+}
+
+test "by default, residuals are shown at each tenth of the conversion" {
+  expect tenths(Run("a", ramp(List.filled(21, 1.0)), :zero)) == [2, 4, 6, 8, 10, 12, 14, 16, 18]
+  expect tenths(two_runs().runs[0]) == [1, 2]
+}
+
+test "a fit whose energy isn't positive is marked" {
+  var fit = copy two_fits().fits[0]
+  fit.estimates[0].value = -3.0
+  expect warning(fit) == "E isn't positive"
+}
