@@ -4,15 +4,15 @@ import ./fit { Fit, fit_model }
 import ./models { Model }
 import ./series { Series }
 
-// A residual as it's printed and compared, so that two which look the same are a tie.
-pub fn millionths(rms_residual: F64) -> Int {
-  (rms_residual * 1e6).round().to_int() else panic("a residual is between 0 and 1")
+// A residual as it's printed and compared, in ten-thousandths of the whole conversion. Any finer,
+// and an extra parameter would win just by fitting the error of integrating the heat flow.
+pub fn score(rms_residual: F64) -> Int {
+  (rms_residual * 1e4).round().to_int() else panic("a residual is between 0 and 1")
 }
 
 spec fn may_precede(a: Fit, b: Fit) -> Bool {
-  millionths(a.rms_residual) < millionths(b.rms_residual)
-    or (millionths(a.rms_residual) == millionths(b.rms_residual)
-      and a.estimates.size <= b.estimates.size)
+  score(a.rms_residual) < score(b.rms_residual)
+    or (score(a.rms_residual) == score(b.rms_residual) and a.estimates.size <= b.estimates.size)
 }
 
 fn rank(fits: [Fit]) -> List<Fit> {
@@ -21,7 +21,7 @@ fn rank(fits: [Fit]) -> List<Fit> {
     every i in 0..j { may_precede(result[i], result[j]) }
   }
 
-  fits.sorted_by(fit => (millionths(fit.rms_residual), fit.estimates.size))
+  fits.sorted_by(fit => (score(fit.rms_residual), fit.estimates.size))
 }
 
 // `fits` has the best first.

@@ -2,7 +2,7 @@
 import printf
 import unicode { Align }
 import ./fit { Estimate, Fit, root_mean_square }
-import ./ranking { Ranking, millionths }
+import ./ranking { Ranking, score }
 import ./rejection { Rejection }
 import ./run { Run }
 import ./series { Series, rate_text }
@@ -33,7 +33,7 @@ fn runs_section(series: Series, set_aside: [SetAside]) -> Text {
 }
 
 // This shows the very number that the models are ranked by.
-fn rms_text(rms_residual: F64) -> Text { (F64(millionths(rms_residual)) / 1e6).to_fixed(6) }
+fn rms_text(rms_residual: F64) -> Text { (F64(score(rms_residual)) / 1e4).to_fixed(4) }
 
 fn warning(fit: Fit) -> Text {
   if not fit.has_converged { return "didn't converge" }

@@ -45,8 +45,8 @@ test "the whole report" {
 
     Ranking, by the RMS residual of conversion
     rank  model  parameters  all runs  2.5 K/min  10 K/min
-       1  F1              2  0.020817   0.017321  0.023805
-       2  A2              2  0.288675   0.288675  0.288675  didn't converge
+       1  F1              2    0.0208     0.0173    0.0238
+       2  A2              2    0.2887     0.2887    0.2887  didn't converge
     Cnm can't be evaluated on these runs
 
     1. F1: first order, f(a) = 1-a

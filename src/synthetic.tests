@@ -47,24 +47,24 @@ fn Reaction.k(self, kelvin: F64) -> F64 {
 
 pub data Simulated { samples: List<Sample>, conversions: List<F64> }
 
-// Heats from 250 K with a row every kelvin until the reaction is over, by Runge-Kutta steps in
-// time. The heat flow is the reaction's rate.
-pub fn Reaction.heat(self, rate: F64) -> Simulated {
-  step = 60.0 / rate / 10.0
+// Heats from 250 K with a row every `spacing` kelvins until the reaction is over, by Runge-Kutta
+// steps in time. The heat flow is the reaction's rate.
+pub fn Reaction.heat(self, rate: F64, spacing: F64 = 1.0) -> Simulated {
+  step = 60.0 * spacing / rate / 10.0
   var a = @mechanism.seed(@k(250.0) * step), out = Simulated { samples: [], conversions: [] }
-  for row in 0..1000 {
-    kelvin = 250.0 + F64(row)
+  for row in 0..10_000 {
+    kelvin = 250.0 + F64(row) * spacing
     heat_flow = @k(kelvin) * @mechanism.f(a)
-    out.samples.push(Sample { line: row + 1, seconds: F64(row) * 60.0 / rate, kelvin, heat_flow })
+    out.samples.push(Sample { line: row + 1, seconds: F64(row) * 10.0 * step, kelvin, heat_flow })
     out.conversions.push(min(a, 1.0))
     if a > 0.99999 { break }
 
     for tenth in 0..10 {
-      start = kelvin + F64(tenth) / 10.0
+      start = kelvin + F64(tenth) / 10.0 * spacing
       k1 = @k(start) * @mechanism.f(a)
-      k2 = @k(start + 0.05) * @mechanism.f(a + step / 2.0 * k1)
-      k3 = @k(start + 0.05) * @mechanism.f(a + step / 2.0 * k2)
-      k4 = @k(start + 0.1) * @mechanism.f(a + step * k3)
+      k2 = @k(start + 0.05 * spacing) * @mechanism.f(a + step / 2.0 * k1)
+      k3 = @k(start + 0.05 * spacing) * @mechanism.f(a + step / 2.0 * k2)
+      k4 = @k(start + 0.1 * spacing) * @mechanism.f(a + step * k3)
       a += step / 6.0 * (k1 + 2.0 * k2 + 2.0 * k3 + k4)
     }
   }
@@ -72,9 +72,9 @@ pub fn Reaction.heat(self, rate: F64) -> Simulated {
   out
 }
 
-pub fn Reaction.series(self) -> Series {
+pub fn Reaction.series(self, spacing: F64 = 1.0) -> Series {
   runs = [2.0, 5.0, 20.0].map(rate => {
-    Run("{rate}", @heat(rate).samples, :zero) catch _ { panic("the run is sound") }
+    Run("{rate}", @heat(rate, spacing).samples, :zero) catch _ { panic("the run is sound") }
   })
 
   Series(runs) catch _ { panic("the rates differ") }
