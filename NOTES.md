@@ -1,7 +1,7 @@
 # Notes
 
 ## Open questions about the spec
-- **Should noise be allowed to lower the conversion?** The spec rejects a run whose conversion "ever decreases", so there is no tolerance. Noise in the flat tails is then enough to reject most real exports.
+- **Should noise be allowed to lower the conversion?** The spec rejects a run whose conversion "ever decreases", so there is no tolerance. Noise in the flat tails is then enough to reject most real exports, so `--noise` lets the analyst integrate the peak alone. It is off by default, and the rule is just as strict inside the peak.
 - **Does a repeated rate stop the command, or set one run aside?** It stops the command, since nothing says which of the two runs to believe. A run that was already set aside doesn't count as a repeat.
 - **When are two rates the same?** A rate is measured from its file, so two runs of one program never agree exactly. Rates within 2% of the higher one count as the same.
 - **When do two residuals tie?** When they print the same: the root mean square, to four decimal places of conversion, which is finer than a calorimeter measures. Outside a tie, a model's extra parameters cost it nothing.

@@ -7,6 +7,9 @@ pub type Baseline =
   | flat    // level with the first row
   | linear  // a straight line from the first row to the last
 
+// How far the heat flow strays from the baseline with no reaction, as a percentage of the peak.
+pub type Noise = F64 where 0.0 <= it < 100.0, "has to be at least 0 and below 100"
+
 // Returns the heat flow less a baseline that goes from the first row's level to the last one's.
 // `shares` says how far it has got at each row.
 fn above_ramp(samples: [Sample], shares: [F64]) -> List<F64> {
@@ -35,6 +38,22 @@ fn above_baseline(samples: [Sample], baseline: Baseline) -> List<F64> {
   }
 }
 
+// Sets the limits of integration, by putting the tails on the baseline. The peak takes in every row
+// that stands out from the noise, on either side of the baseline, and then runs out to its feet. So
+// a dip is only left out if it's both outside the peak and within the noise.
+fn without_tails(heights: [F64], noise: Noise) -> List<F64> {
+  peak = heights.max_by(height => height.abs()) else return heights
+  limit = peak.abs() * (noise / 100.0)
+  var first = heights.find_where(height => stands_out(height, limit)) else return heights
+  var last = heights.find_last_where(height => stands_out(height, limit)) else return heights
+  while first > 0 and heights[first - 1] * peak.sign() > 0.0 { first -= 1 }
+  while last < heights.size - 1 and heights[last + 1] * peak.sign() > 0.0 { last += 1 }
+  List.filled_by(heights.size, i => if first <= i <= last { heights[i] } else { 0.0 })
+}
+
+// A NaN stands out, so that an overflow is still noticed.
+fn stands_out(height: F64, limit: F64) -> Bool { not (height.abs() <= limit) }
+
 // Returns the share of the whole area that's been passed at each row, by the trapezoid rule. The
 // sign cancels, so a peak may point up or down.
 fn shares_of_area(samples: [Sample], heights: [F64]) -> List<F64> {
@@ -50,8 +69,8 @@ fn shares_of_area(samples: [Sample], heights: [F64]) -> List<F64> {
 }
 
 // Returns the conversion at each row. Nothing here keeps it rising or below one.
-pub fn conversions(samples: [Sample], baseline: Baseline) -> List<F64> {
+pub fn conversions(samples: [Sample], baseline: Baseline, noise: Noise = 0.0) -> List<F64> {
   require samples.size > 0
 
-  shares_of_area(samples, above_baseline(samples, baseline))
+  shares_of_area(samples, without_tails(above_baseline(samples, baseline), noise))
 }

@@ -4,7 +4,7 @@ import io
 import system
 import ./columns { TemperatureUnit, TimeUnit, Units }
 import ./export
-import ./integrate { Baseline }
+import ./integrate { Baseline, Noise }
 import ./ranking
 import ./rejection { Rejection }
 import ./report { SetAside }
@@ -15,6 +15,7 @@ import ./series { Series }
 data Options {
   files: Files,  // one export for each heating rate
   baseline: Baseline,  // what the heat flow would be with no reaction
+  noise: Noise = 0.0,  // leave out tails that stay within this percentage of the peak's height
   time_unit: TimeUnit = :min,  // for a file whose header doesn't say
   temperature_unit: TemperatureUnit = :celsius,  // for a file whose header doesn't say
   all_rows: Bool,  // print the residuals of every row, and not just of each tenth of conversion
@@ -25,6 +26,7 @@ type Files = List<cli.File> where it.size >= 2, "needs a curve for each of two r
 Options is cli.Cli {
   files as "FILE",
   baseline as "-b --baseline",
+  noise as "--noise PERCENT",
   time_unit as "--time-unit",
   temperature_unit as "--temperature-unit"
 }
@@ -32,7 +34,7 @@ Options is cli.Cli {
 fn load(file: cli.File, options: Options) -> Run {
   contents = io.read(file.path()) catch e { fail Rejection.unreadable("{e.reason}") }
   units = Units { time: options.time_unit, temperature: options.temperature_unit }
-  Run(file.text(), export.parse(export.decode(contents), units), options.baseline)
+  Run(file.text(), export.parse(export.decode(contents), units), options.baseline, options.noise)
 }
 
 data Screened { accepted: List<Run> = [], set_aside: List<SetAside> = [] }
@@ -66,6 +68,10 @@ fn complain(message: Str) { Log.line("kinfit: {system.unquoted_line(message)}") 
 fn analyze(options: Options) -> Exit {
   Screened { accepted, set_aside } = screen(options)
   for run in set_aside { complain(run.message()) }
+  if options.noise == 0.0 and set_aside.any(run => run.rejection.may_be_noise()) {
+    complain("if that's only noise before or after the peak, give its size with --noise")
+  }
+
   series = Series(accepted) catch refusal {
     complain(refusal.message())
     return :nothing_fitted

@@ -82,6 +82,20 @@ test "exported curves give back their kinetic triplet" with scenarios {
   })
 }
 
+test "noisy tails are rejected unless --noise covers them" with scenarios {
+  with_tool(() => {
+    write_file("noisy", "0,20,0\n1,40,-0.1\n2,60,0\n3,80,50\n4,100,0\n")
+    expect run_command("-b zero slow noisy") == refused([
+      "noisy is set aside: line 2: the conversion decreases, by 0.001",
+      "if that's only noise before or after the peak, give its size with --noise",
+      "a fit needs two heating rates or more, and has 1",
+    ])
+    expect run_command("-b zero --noise 0.1 slow noisy").exit_code == 2
+    expect run_command("-b zero --noise 0.3 slow noisy").exit_code == 0
+    expect run_command("-b zero --noise 100 slow fast").exit_code == 2
+  })
+}
+
 test "the options give the units of a file that has no header" with scenarios {
   with_tool(() => {
     outcome = run_command("-b zero --time-unit s --temperature-unit kelvin slow fast")

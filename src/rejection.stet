@@ -43,3 +43,7 @@ pub fn Rejection.message(self) -> Text {
       "line {line}: the conversion goes above one, by {rounded(amount)}"
   }
 }
+
+pub fn Rejection.may_be_noise(self) -> Bool {
+  self is :conversion_decreases(_, amount) | :conversion_above_one(_, amount) and amount < 0.01
+}

@@ -1,7 +1,7 @@
 // A run that can be trusted. Only this module can make one, and a fit takes nothing else.
 import math
 import ./export { Sample }
-import ./integrate { Baseline }
+import ./integrate { Baseline, Noise }
 import ./rejection { Rejection }
 
 pub data Point { line: Int, seconds: F64, kelvin: F64, conversion: F64 }
@@ -53,13 +53,13 @@ fn check_conversion(points: [Point]) {
   }
 }
 
-pub fn Run.new(name: Str, samples: [Sample], baseline: Baseline) -> Run {
+pub fn Run.new(name: Str, samples: [Sample], baseline: Baseline, noise: Noise = 0.0) -> Run {
   check_samples(samples)
   rate = heating_rate(samples)
   if not rate.is_finite() { fail Rejection.too_large }
   if rate <= 0.0 { fail Rejection.rate_not_positive(rate) }
 
-  conversions = integrate.conversions(samples, baseline)
+  conversions = integrate.conversions(samples, baseline, noise)
   points = List.filled_by(samples.size, i => {
     Sample { line, seconds, kelvin, .. } = samples[i]
     Point { line, seconds, kelvin, conversion: conversions[i] }
