@@ -14,6 +14,12 @@ fn is_row(text: Str) -> Bool {
 }
 
 fn rows_of(lines: [Str]) -> List<Row> {
+  claim every index, text in lines {
+    if is_row(text) {
+      any row in result { row.line == index + 1 and row.text == text }
+    }
+  }
+
   var rows = List<Row>()
   for index, text in lines {
     if is_row(text) { rows.push(Row { line: index + 1, text }) }
@@ -44,7 +50,14 @@ fn Separator.fields(self, row: Str) -> List<Str> {
   parts.map(part => part.trim_chars(padding))
 }
 
+spec fn are_numbers(fields: [Str]) -> Bool {
+  every field in fields { not field.is_empty() and field.to_float() is not none }
+}
+
 fn read_numbers(fields: [Str], width: Size, line: Int) -> List<F64> {
+  claim succeeds == (fields.size == width and are_numbers(fields))
+  claim if succeeds { result.size == width }
+
   var numbers = List<F64>()
   for index in 0..width {
     if index >= fields.size or fields[index].is_empty() {
@@ -65,6 +78,8 @@ pub fn decode(contents: [u8]) -> Text {
 }
 
 fn read_sample(fields: [Str], layout: Columns, line: Int) -> Sample {
+  claim if succeeds { result.line == line and are_numbers(fields) }
+
   numbers = read_numbers(fields, layout.width, line)
   Sample {
     line,
@@ -77,6 +92,19 @@ fn read_sample(fields: [Str], layout: Columns, line: Int) -> Sample {
 // The first row is a header if it has no number in it. It then has to name the columns, so a
 // spoiled row can't pass for one.
 pub fn parse(text: Str, assumed: Units) -> List<Sample> {
+  // Every row becomes a sample with its line's number, apart from a first one that's a header.
+  spec all_rows = rows_of(text.lines())
+  claim if succeeds {
+    result.size == all_rows.size or result.size == all_rows.size - 1
+  }
+
+  claim if succeeds {
+    every i, sample in result {
+      row = all_rows[all_rows.size - result.size + i]
+      sample.line == row.line and are_numbers(separator_of(all_rows[0].text).fields(row.text))
+    }
+  }
+
   rows = rows_of(text.lines())
   first = rows.first() else return []
   separator = separator_of(first.text)

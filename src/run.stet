@@ -54,6 +54,13 @@ fn check_conversion(points: [Point]) {
 }
 
 pub fn Run.new(name: Str, samples: [Sample], baseline: Baseline, noise: Noise = 0.0) -> Run {
+  // The conversion that's checked is the one that was integrated, with no row dropped or adjusted.
+  claim if succeeds {
+    result.points.size == samples.size and every i, point in result.points {
+      identical(point.conversion, integrate.conversions(samples, baseline, noise)[i])
+    }
+  }
+
   check_samples(samples)
   rate = heating_rate(samples)
   if not rate.is_finite() { fail Rejection.too_large }
