@@ -1,5 +1,41 @@
 #!/bin/sh
-# Tests the output and exit codes of the built program, $PROGRAM. It runs in an empty folder.
+# Runs the built program, $PROGRAM, on the example curves. They were simulated with E = 68 kJ/mol,
+# ln A = 12 and f(a) = (1 + 12 a^0.7) (1-a)^1.3, on a sloping baseline with noise.
 set -e
 
-"$PROGRAM" --help | grep -q usage
+cp "$(dirname "$0")"/../examples/*.csv .
+
+# Runs the program, saves what it prints in the files out and err, and checks its exit code.
+expect_exit() {
+  expected_code=$1
+  shift
+  code=0
+  "$PROGRAM" "$@" > out 2> err || code=$?
+  if [ "$code" != "$expected_code" ]; then
+    echo "$*: expected exit code $expected_code, but got $code: $(cat err)"
+    exit 1
+  fi
+}
+
+expect_text() {
+  grep -qF -- "$2" "$1" || { echo "expected '$2' in $1, but got: $(cat "$1")"; exit 1; }
+}
+
+expect_exit 0 --baseline linear --noise 1 resin-*.csv
+expect_text out '1. Cnm: autocatalytic'
+awk '/^E \(kJ/ { energy = $3; exit } END { exit !(energy > 67.8 && energy < 68.2) }' out
+
+expect_exit 2 --baseline linear resin-*.csv
+expect_text err 'resin-5.csv is set aside: line 6: the conversion decreases'
+
+sed '100s/,[^,]*$/,/' resin-20.csv > spoiled.csv
+expect_exit 1 --baseline linear --noise 1 resin-2.csv resin-5.csv spoiled.csv
+expect_text err 'spoiled.csv is set aside: line 100: field 3 is missing'
+expect_text out '1. Cnm: autocatalytic'
+
+cp resin-5.csv again.csv
+expect_exit 2 --baseline linear --noise 1 resin-2.csv resin-5.csv again.csv
+expect_text err 'the heating rate 5 K/min is repeated, in resin-5.csv and again.csv'
+
+expect_exit 0 --help
+expect_text out usage

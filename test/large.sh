@@ -1,0 +1,20 @@
+#!/bin/sh
+# Fits three first-order curves with E = 75 kJ/mol and ln A = 15, of ROWS rows each.
+set -e
+
+rows=${ROWS:-100000}
+for rate in 2 5 10; do
+  awk -v rate=$rate -v rows="$rows" 'BEGIN {
+    step = 300 / rows
+    for (i = 0; i < rows; i++) {
+      k = exp(15 - 75 / (8.314462618e-3 * (273.15 + i * step)))
+      printf "%.8f,%.6f,%.9f\n", i * step / rate, i * step, 400 * k * exp(-exposure)
+      exposure += k * step * 60 / rate
+    }
+  }' > $rate.csv
+done
+
+"$PROGRAM" --baseline zero --all-rows 2.csv 5.csv 10.csv > out
+grep -q '^1\. F1: first order' out
+awk '/^E \(kJ/ { energy = $3; exit } END { exit !(energy > 74.99 && energy < 75.01) }' out
+test "$(sed '1,/^Residuals/d' out | wc -l)" -eq $((3 * rows + 1))
