@@ -8,9 +8,10 @@ pub data Sample { line: Int, seconds: F64, kelvin: F64, heat_flow: F64 }
 // A line that is neither blank nor a comment.
 data Row { line: Int, text: Str }
 
-// A line of tabs isn't blank, since it's a row whose fields are all missing.
+// A line of tabs isn't blank, since it's a row whose fields are all missing. A comment needs the
+// space, or a row that begins with a spreadsheet's #N/A would be skipped.
 fn is_row(text: Str) -> Bool {
-  not text.trim_chars(" ").is_empty() and not text.starts_with("#")
+  not (text.trim_chars(" ").is_empty() or text == "#" or text.starts_with("# "))
 }
 
 fn rows_of(lines: [Str]) -> List<Row> {

@@ -23,6 +23,7 @@ test "a field that isn't a finite number rejects the run" {
   expect read_rows("0;20;0\n\n1;30;{field}") fails Rejection.not_a_number(3, 3, field)
 }
 
+expect read_rows("0,20,0\n#N/A,30,0") fails Rejection.not_a_number(2, 1, "#N/A")
 expect read_rows("0,20,0\n1,30,0,5") fails Rejection.extra_field(2, 3)
 expect decode([0xb0, 'C']) == "°C" and decode("°C") == "°C"
 
