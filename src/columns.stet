@@ -43,15 +43,23 @@ fn unit_word(words: [Text], means_quantity: fn(Str) -> Bool) -> Text? {
   if means_quantity(last) { none } else { last.lower_ascii() }
 }
 
+fn only_column(
+  names: [List<Text>],
+  line: Int,
+  quantity: Str,
+  is_match: fn([Text]) -> Bool,
+) -> Size {
+  if names.count(name => is_match(name)) > 1 { fail Rejection.repeated_column(line, quantity) }
+  names.find_where(name => is_match(name)) else fail Rejection.missing_column(line, quantity)
+}
+
 // Reads a header. A unit that it states takes the place of the one in `assumed`.
 pub fn from_header(names: [Str], line: Int, assumed: Units) -> Columns {
   words = names.map(words_of)
-  time = words.find_where(name => name.any(word => means_time(word)))
-    else fail Rejection.missing_column(line, "time")
-  temperature = words.find_where(name => name.any(word => means_temperature(word)))
-    else fail Rejection.missing_column(line, "temperature")
-  heat_flow = words.find_where(name => names_heat_flow(name))
-    else fail Rejection.missing_column(line, "heat flow")
+  time = only_column(words, line, "time", name => name.any(word => means_time(word)))
+  temperature =
+    only_column(words, line, "temperature", name => name.any(word => means_temperature(word)))
+  heat_flow = only_column(words, line, "heat flow", name => names_heat_flow(name))
   if time == temperature or time == heat_flow or temperature == heat_flow {
     fail Rejection.shared_column(line)
   }

@@ -4,6 +4,7 @@ import printf
 pub type Rejection =
   | unreadable(reason: Text)
   | missing_column(line: Int, quantity: Text)
+  | repeated_column(line: Int, quantity: Text)
   | shared_column(line: Int)
   | unknown_unit(line: Int, column: Text)
   | missing_field(line: Int, field: Int)
@@ -25,6 +26,7 @@ pub fn Rejection.message(self) -> Text {
   match self {
     :unreadable(reason) => "it can't be read: {reason}"
     :missing_column(line, quantity) => "line {line}: the header names no {quantity} column"
+    :repeated_column(line, quantity) => "line {line}: the header names several {quantity} columns"
     :shared_column(line) => "line {line}: the header names two quantities in one column"
     :unknown_unit(line, column) => "line {line}: the unit of \"{column}\" isn't known"
     :missing_field(line, field) => "line {line}: field {field} is missing"
