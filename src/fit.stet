@@ -30,7 +30,9 @@ fn residuals_of(curve: MasterCurve<F64>, values: Values<F64>, series: Series) ->
   })
 }
 
-fn overall_rms(residuals: [List<F64>]) -> F64 { root_mean_square(residuals.flat_map(run => run)) }
+fn overall_rms(residuals: [List<F64>], series: Series) -> F64 {
+  root_mean_square(series.summing_order().flat_map(i => residuals[i]))
+}
 
 // Returns the ln A at which the model gets halfway just when this run does.
 fn ln_prefactor_for(run: Run, curve: MasterCurve<F64>, model: Model, energy: F64) -> F64 {
@@ -48,12 +50,13 @@ const starting_energies = [10.0, 20.0, 40.0, 60.0, 80.0, 110.0, 150.0, 200.0, 28
 fn first_guess(model: Model, series: Series) -> Values<F64> {
   shape = starting_shape(model)
   curve = master_curve(model.family, shape.values(0.0, 0.0)) else panic("a start is a reaction")
+  order = series.summing_order()
   guesses = starting_energies.map(energy => {
-    total = math.sum_of(series.runs, run => ln_prefactor_for(run, curve, model, energy))
+    total = math.sum_of(order, i => ln_prefactor_for(series.runs[i], curve, model, energy))
     shape.values(energy, total / F64(series.runs.size))
   })
 
-  guesses.min_by(guess => overall_rms(residuals_of(curve, guess, series)))
+  guesses.min_by(guess => overall_rms(residuals_of(curve, guess, series), series))
     else panic("there are guesses")
 }
 
@@ -69,7 +72,8 @@ fn linearize(model: Model, fitted: [F64], series: Series) -> Linearized? {
   values = Values { all: Dual.variables(values_of(model, fitted).all) }
   curve = try master_curve(model.family, values)
   var sums = Linearized(parameters.size), derivatives = List.filled(parameters.size, 0.0)
-  for run in series.runs {
+  for position in series.summing_order() {
+    run = series.runs[position]
     for i, predicted in curve.conversions(values, run.points) {
       for j, parameter in parameters { derivatives[j] = predicted.d[Int(parameter)] }
       sums.add(run.points[i].conversion - predicted.v, derivatives)
@@ -98,7 +102,7 @@ fn describe(model: Model, solution: Solution, series: Series) -> Fit {
     correlation: inverse.map(matrix => matrix[0][1] / (matrix[0][0].sqrt() * matrix[1][1].sqrt())),
     has_converged: solution.has_converged(),
     residuals,
-    rms_residual: overall_rms(residuals),
+    rms_residual: overall_rms(residuals, series),
   }
 }
 

@@ -6,8 +6,12 @@ import ./rejection { Rejection }
 
 pub data Point { line: Int, seconds: F64, kelvin: F64, conversion: F64 }
 
-// `rate` is the heating rate in kelvins a minute.
-pub type Run { pub readonly name: Text, pub readonly rate: F64, pub readonly points: List<Point> }
+pub type Run {
+  pub readonly name: Text,
+  pub readonly rate: F64,           // the heating rate, in kelvins a minute
+  pub readonly overall_slope: F64,  // of temperature against time, over all the rows
+  pub readonly points: List<Point>,
+}
   claim @rate > 0.0
   claim every point in @points { point.conversion <= 1.0 }
   claim every i in 1..@points.size { @points[i - 1].conversion <= @points[i].conversion }
@@ -73,5 +77,5 @@ pub fn Run.new(name: Str, samples: [Sample], baseline: Baseline, noise: Noise = 
   })
 
   check_conversion(points)
-  Run { name, rate, points }
+  Run { name, rate, overall_slope: rate, points }
 }

@@ -41,3 +41,10 @@ pub fn Series.new(accepted: [Run]) -> Series {
 
   Series { runs }
 }
+
+// Returns the positions of the runs, in the order in which a fit adds them up. A parameter that the
+// curves don't determine moves with the rounding of those sums, so this order is kept apart from
+// the heating rates, which mustn't affect a fit.
+pub fn Series.summing_order(self) -> List<Int> {
+  List.filled_by(@runs.size, i => i).sorted_by(i => @runs[i].overall_slope)
+}
