@@ -138,3 +138,72 @@ test "how the rates are measured doesn't affect a fit" with scenarios {
       """)
   })
 }
+
+const header = "Time (min),Temperature (°C),Heat Flow (W/g)\n"
+const plain_rows = "0,100,0\n2,120,1\n4,140,4\n6,160,6\n8,180,2\n10,200,0\n"
+const hold_rows = "0,100,0\n1,100,0\n2,100,0\n3,100,0\n4,100,0\n5,100,0\n"
+
+// Runs the command on a plain ramp of 10 K/min, and on a second file with these rows.
+fn run_beside_plain(name: Str, rows: Str) -> CommandResult {
+  write_file("plain.csv", header + plain_rows)
+  write_file(name, header + rows)
+  run_command("--baseline zero plain.csv {name}")
+}
+
+test "a hold before the ramp doesn't hide a repeat" with scenarios {
+  with_tool(() => {
+    rows = hold_rows + "7,120,1\n9,140,4\n11,160,6\n13,180,2\n15,200,0\n"
+    expect run_beside_plain("held.csv", rows)
+      == refused(["the heating rate 10 K/min is repeated, in plain.csv and held.csv"])
+  })
+}
+
+test "a hold and cooling after the ramp don't hide a repeat" with scenarios {
+  with_tool(() => {
+    rows = plain_rows + "11,201,0\n12,199.5,0\n15,200,0\n16,150,0\n17,100,0\n"
+    expect run_beside_plain("cooled.csv", rows)
+      == refused(["the heating rate 10 K/min is repeated, in plain.csv and cooled.csv"])
+  })
+}
+
+test "a ramp with rounded corners is measured between 5% of its span from each end" with scenarios {
+  with_tool(() => {
+    rows = "0,100,0\n1,101,0\n2,104,0\n3,106,1\n4,130,4\n5,160,6\n6,194,2\n7,196,0\n"
+    for name in ["a.csv", "b.csv"] { write_file(name, header + rows + "8,199,0\n9,200,0\n") }
+    expect run_command("--baseline zero a.csv b.csv")
+      == refused(["the heating rate 21.54 K/min is repeated, in a.csv and b.csv"])
+  })
+}
+
+test "a run that only cools is measured over all its rows" with scenarios {
+  with_tool(() => {
+    rows = "0,200,0\n2,180,1\n4,160,4\n6,140,6\n8,120,2\n10,100,0\n"
+    expect run_beside_plain("down.csv", rows) == refused([
+      "down.csv is set aside: its heating rate, -10 K/min, isn't positive",
+      "a fit needs two heating rates or more, and has 1",
+    ])
+  })
+}
+
+test "a row in a hold is still checked" with scenarios {
+  with_tool(() => {
+    rows = hold_rows.replace("2,100", "2,") + "6,120,1\n7,140,4\n8,160,6\n9,180,2\n10,200,0\n"
+    expect run_beside_plain("held.csv", rows) == refused([
+      "held.csv is set aside: line 4: field 2 is missing",
+      "a fit needs two heating rates or more, and has 1",
+    ])
+  })
+}
+
+const held_slow: [u8] = embed "golden/held-slow.csv"
+const held_fast: [u8] = embed "golden/held-fast.csv"
+const held_report: [u8] = embed "golden/held-report.txt"
+
+test "runs with holds are reported at their ramps' rates, and fitted whole" with scenarios {
+  with_tool(() => {
+    write_file("slow.csv", held_slow)
+    write_file("fast.csv", held_fast)
+    expect run_command("--baseline zero slow.csv fast.csv")
+      == CommandResult { exit_code: 0, stdout: held_report.utf8_lossy() }
+  })
+}
