@@ -1,4 +1,4 @@
-import ./synthetic { ramp }
+import ./synthetic { Method, RampRate, ramp }
 
 const peak = [0.0, 2.0, 4.0, 2.0, 0.0]
 
@@ -56,4 +56,90 @@ test "any numbers give a rejection or a conversion from 0 to 1" (
   run = Run("a.csv", samples.sorted_by(sample => sample.seconds), baseline) catch _ { return }
   expect run.points[0].conversion == 0.0
   expect run.points[samples.size - 1].conversion == 1.0
+}
+
+// Returns the rate that the run is accepted with, or set aside for.
+fn measured_rate(samples: [Sample]) -> F64 {
+  accept(samples).rate catch Rejection.rate_not_positive(rate) { rate }
+}
+
+test "however a straight ramp is held, its rate is the ramp's" (
+  ramp_rate: RampRate,
+  method: Method,
+) {
+  rate = F64(ramp_rate) / 10.0
+  expect measured_rate(method.samples(rate)).is_near(rate, 1e-6)
+}
+
+// The rule for the rate, in whole seconds and hundredths of a degree, so that nothing is rounded.
+data Reading { seconds: Int, hundredths: Int }
+
+fn exact_slope(rows: [Reading]) -> F64 {
+  time = rows.sum(row => row.seconds)
+  rise = rows.sum(row => (rows.size * row.seconds - time) * row.hundredths)
+  0.6 * F64(rise) / F64(rows.sum(row => (rows.size * row.seconds - time) * row.seconds))
+}
+
+fn exact_rate(rows: [Reading]) -> F64 {
+  levels = rows.map(row => row.hundredths).sorted()
+  (lowest, highest) = (levels[0], levels[levels.size - 1])
+  span = highest - lowest
+  var begin: Int? = none
+  for i, row in rows {
+    if 20 * (highest - row.hundredths) <= span {
+      if begin is some(at) and rows[at].seconds < row.seconds {
+        return exact_slope(rows[at..i + 1])
+      }
+
+      break
+    }
+
+    if 20 * (row.hundredths - lowest) <= span { begin = i }
+  }
+
+  exact_slope(rows)
+}
+
+// With these few levels, rows are often just 5% of the span from one end of it.
+type Level = Int where 0 <= it <= 20
+type LevelSize = Int where 100 <= it <= 2000
+type Hundredths = Int where -15_000 <= it <= 80_000
+type Pause = Int where 0 <= it <= 3
+
+test "any temperatures give the rate that exact arithmetic does" (
+  steps: List<(Pause, Level)>,
+  lowest: Hundredths,
+  level_size: LevelSize,
+) {
+  var rows = List<Reading>(), seconds = 0
+  for (pause, level) in steps {
+    seconds += 10 * pause
+    rows.push(Reading { seconds, hundredths: lowest + level * level_size })
+  }
+
+  if rows.size < 3 or rows[0].seconds == seconds { return }
+  expect measured_rate(as_exported(rows)).is_near(exact_rate(rows), 1e-6)
+}
+
+fn as_exported(rows: [Reading]) -> List<Sample> {
+  List.filled_by(rows.size, i => Sample {
+    line: i + 1,
+    seconds: F64(rows[i].seconds),
+    kelvin: F64(rows[i].hundredths) / 100.0 + 273.15,
+    heat_flow: 1.0,
+  })
+}
+
+test "a row that's just 5% of the span from an end is within it, at any temperature" {
+  for lowest in -15_000..80_000 by 37 {
+    levels = [0, 500, 5000, 9500, 10_000]
+    rows = List.filled_by(5, i => Reading { seconds: 60 * i, hundredths: lowest + levels[i] })
+    expect measured_rate(as_exported(rows)).is_near(45.0, 1e-6)
+  }
+}
+
+test "a row outside the ramp that overflows still rejects its run" {
+  var samples = ramp([0.0, 1.0, 0.0, 0.0])
+  samples[3] = Sample { ..samples[3], seconds: 1e308, kelvin: samples[2].kelvin }
+  expect accept(samples) fails Rejection.too_large
 }

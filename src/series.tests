@@ -1,4 +1,4 @@
-import ./synthetic { ramp }
+import ./synthetic { Method, RampRate, ramp }
 
 fn series_at(rates: [F64]) -> Series {
   Series(List.filled_by(rates.size, i => Run("run{i}", ramp([0.0, 1.0, 0.0], rates[i]), :zero)))
@@ -31,4 +31,14 @@ type Rate = Int where 1 <= it <= 8
 test "any two or more different rates are accepted" (rates: List<Rate>) {
   is_accepted = outcome(rates.map(rate => F64(rate))).starts_with("run")
   expect is_accepted == (rates.size >= 2 and Set.of(rates).size == rates.size)
+}
+
+test "two runs of one ramp are refused by name, whatever their holds" (
+  ramp_rate: RampRate,
+  first: Method,
+  second: Method,
+) {
+  rate = F64(ramp_rate) / 10.0
+  runs = [Run("a", first.samples(rate), :zero), Run("b", second.samples(rate), :zero)]
+  expect Series(runs) fails Refusal.repeated_rate(_, "a", "b") | Refusal.repeated_rate(_, "b", "a")
 }

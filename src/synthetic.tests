@@ -13,6 +13,42 @@ pub fn ramp(heat_flows: [F64], rate: F64 = 10.0) -> List<Sample> {
   })
 }
 
+// In tenths of a kelvin a minute.
+pub type RampRate = Int where 1 <= it <= 2000
+pub type RampRows = Int where 3 <= it <= 200
+pub type Seconds = Int where 0 <= it <= 100_000
+pub type Wobble = Int where -20 <= it <= 20
+
+// One row of a hold: how long it lasts, and how many tenths of a kelvin it's off.
+pub data Held { seconds: Seconds, wobble: Wobble }
+
+// A straight ramp from 300 to 500 K, with a hold on each side, and perhaps cooling at the end.
+pub data Method { before: List<Held>, ramp_rows: RampRows, after: List<Held>, cools: Bool }
+
+pub fn Method.samples(self, rate: F64) -> List<Sample> {
+  var rows = List<(F64, F64)>(), now = 0.0
+  for held in @before {
+    rows.push((now, 300.0 + F64(held.wobble) / 10.0))
+    now += F64(held.seconds)
+  }
+
+  for i in 0..@ramp_rows {
+    rise = 200.0 * F64(i) / F64(@ramp_rows - 1)
+    rows.push((now + 60.0 * rise / rate, 300.0 + rise))
+  }
+
+  now += 60.0 * 200.0 / rate
+  for held in @after {
+    now += F64(held.seconds)
+    rows.push((now, 500.0 + F64(held.wobble) / 10.0))
+  }
+
+  if @cools { rows.push((now + 600.0, 300.0)) }
+  List.filled_by(rows.size, i => {
+    Sample { line: i + 1, seconds: rows[i].0, kelvin: rows[i].1, heat_flow: 1.0 }
+  })
+}
+
 // A reaction, written from the textbook equations and sharing no code with the program's models.
 pub type Mechanism =
   | order(n: F64)
