@@ -13,6 +13,9 @@
 4. I'm told of every run that is set aside, and why, and the other runs are still fitted.
 5. Models are ranked by residual, and a tie goes to the model with fewer parameters.
 6. Curves that follow one of the models give me back its parameters, by exact derivatives.
+7. However long I hold the sample before or after a straight ramp, its rate is the same.
+8. Two runs with the same ramp are refused by name, whatever their holds.
+9. How the rates are measured doesn't affect the fits of the runs that are accepted.
 
 ## Other rules that a user would notice
 - A run is also set aside if its file can't be read, it has fewer than three rows, its time goes back or never moves, a temperature isn't above absolute zero, its rate isn't positive, it has no net heat, or its numbers overflow.
@@ -21,7 +24,8 @@
 - A first row with no number in it is a header. It has to name each quantity once: `time` or `t`; `temp…` or `T`; and `heat flow`, `DSC`, `HF` or `q`.
 - The last word of the time or temperature column's name is its unit, which overrides the option. An unknown unit rejects the run.
 - A file is UTF-8 or Latin-1, with decimal points. A decimal comma is non-numeric.
-- The heating rate is the least-squares slope of temperature against time. The fit follows the measured temperatures, so a ramp needn't be straight.
+- A temperature that's past one of the heating rate's limits by no more than rounding (1e-9 K) is on it.
+- The fit follows the measured temperatures, so a ramp needn't be straight.
 - Conversion is the share of the run's own area, by the trapezoid rule. A heat flow that's off a linear baseline by no more than floating-point rounding is on it.
 - With `--noise`, the rows in the tails stay in the fit, at a conversion of 0 or 1.
 - Every row has the same weight, so a run with more rows counts for more.

@@ -33,11 +33,31 @@ fn check_samples(samples: [Sample]) {
 
 // Returns the least-squares slope of temperature against time. Temperatures are taken from the
 // first one, so that a constant temperature gives exactly 0.
-fn heating_rate(samples: [Sample]) -> F64 {
+fn slope(samples: [Sample]) -> F64 {
   middle = math.sum_of(samples, sample => sample.seconds) / F64(samples.size)
   start = samples[0].kelvin
   rise = math.sum_of(samples, sample => (sample.seconds - middle) * (sample.kelvin - start))
   60.0 * rise / math.sum_of(samples, sample => (sample.seconds - middle).powi(2))
+}
+
+// A ramp's ends are within this share of the span from the lowest and the highest temperature.
+const end_share = 0.05
+
+// Converting to kelvins rounds a temperature. That mustn't put a row that's on a limit outside it.
+const rounding_kelvins = 1e-9
+
+// Returns the slope of the ramp without its holds, or of all the rows if there's no ramp.
+fn heating_rate(samples: [Sample]) -> F64 {
+  kelvins = samples.map(sample => sample.kelvin)
+  (some(lowest), some(highest)) = (kelvins.min(), kelvins.max()) else panic("a run has rows")
+  margin = end_share * (highest - lowest) + rounding_kelvins
+  last = kelvins.find_where(kelvin => highest - kelvin <= margin) else panic("a row is the highest")
+  beginning = kelvins[..last].find_last_where(kelvin => kelvin - lowest <= margin)
+  if beginning is some(first) and samples[first].seconds < samples[last].seconds {
+    slope(samples[first..last + 1])
+  } else {
+    slope(samples)
+  }
 }
 
 fn check_conversion(points: [Point]) {
@@ -66,6 +86,11 @@ pub fn Run.new(name: Str, samples: [Sample], baseline: Baseline, noise: Noise = 
   }
 
   check_samples(samples)
+
+  // Every row is fitted, so an overflow counts even if it's outside the ramp.
+  overall_slope = slope(samples)
+  if not overall_slope.is_finite() { fail Rejection.too_large }
+
   rate = heating_rate(samples)
   if not rate.is_finite() { fail Rejection.too_large }
   if rate <= 0.0 { fail Rejection.rate_not_positive(rate) }
@@ -77,5 +102,5 @@ pub fn Run.new(name: Str, samples: [Sample], baseline: Baseline, noise: Noise = 
   })
 
   check_conversion(points)
-  Run { name, rate, overall_slope: rate, points }
+  Run { name, rate, overall_slope, points }
 }
