@@ -207,3 +207,13 @@ test "runs with holds are reported at their ramps' rates, and fitted whole" with
       == CommandResult { exit_code: 0, stdout: held_report.utf8_lossy() }
   })
 }
+
+test "a run that only wobbles around one temperature is set aside" with scenarios {
+  with_tool(() => {
+    rows = "0,150,0\n1,150.02,1\n2,149.99,4\n3,150.01,6\n4,150.04,2\n5,150.03,0\n"
+    expect run_beside_plain("level.csv", rows) == refused([
+      "level.csv is set aside: its heating rate, 0 K/min, isn't positive",
+      "a fit needs two heating rates or more, and has 1",
+    ])
+  })
+}
