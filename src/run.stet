@@ -13,6 +13,10 @@ pub type Run {
   pub readonly points: List<Point>,
 }
   claim @rate > 0.0
+  // Its temperatures span a kelvin, give or take rounding.
+  claim any cold in @points {
+    any hot in @points { hot.kelvin - cold.kelvin >= 0.999999 }
+  }
   claim every point in @points { point.conversion <= 1.0 }
   claim every i in 1..@points.size { @points[i - 1].conversion <= @points[i].conversion }
 

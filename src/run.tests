@@ -84,6 +84,8 @@ fn exact_rate(rows: [Reading]) -> F64 {
   levels = rows.map(row => row.hundredths).sorted()
   (lowest, highest) = (levels[0], levels[levels.size - 1])
   span = highest - lowest
+  if span < 100 { return 0.0 }
+
   var begin: Int? = none
   for i, row in rows {
     if 20 * (highest - row.hundredths) <= span {
@@ -102,7 +104,7 @@ fn exact_rate(rows: [Reading]) -> F64 {
 
 // With these few levels, rows are often just 5% of the span from one end of it.
 type Level = Int where 0 <= it <= 20
-type LevelSize = Int where 100 <= it <= 2000
+type LevelSize = Int where 1 <= it <= 2000
 type Hundredths = Int where -15_000 <= it <= 80_000
 type Pause = Int where 0 <= it <= 3
 
@@ -135,6 +137,14 @@ test "a row that's just 5% of the span from an end is within it, at any temperat
     levels = [0, 500, 5000, 9500, 10_000]
     rows = List.filled_by(5, i => Reading { seconds: 60 * i, hundredths: lowest + levels[i] })
     expect measured_rate(as_exported(rows)).is_near(45.0, 1e-6)
+  }
+}
+
+test "a span of just 1 K is a ramp and a smaller one isn't, at any temperature" {
+  (span, rate) = each((100, 0.5), (99, 0.0))
+  for lowest in -15_000..80_000 by 7 {
+    rows = List.filled_by(3, i => Reading { seconds: 60 * i, hundredths: lowest + span * i / 2 })
+    expect measured_rate(as_exported(rows)).is_near(rate, 1e-6)
   }
 }
 
