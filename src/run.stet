@@ -44,6 +44,9 @@ fn slope(samples: [Sample]) -> F64 {
   60.0 * rise / math.sum_of(samples, sample => (sample.seconds - middle).powi(2))
 }
 
+// A run whose temperatures span fewer kelvins than this is only wobbling, and its rate is 0.
+const least_span = 1.0
+
 // A ramp's ends are within this share of the span from the lowest and the highest temperature.
 const end_share = 0.05
 
@@ -54,7 +57,10 @@ const rounding_kelvins = 1e-9
 fn heating_rate(samples: [Sample]) -> F64 {
   kelvins = samples.map(sample => sample.kelvin)
   (some(lowest), some(highest)) = (kelvins.min(), kelvins.max()) else panic("a run has rows")
-  margin = end_share * (highest - lowest) + rounding_kelvins
+  span = highest - lowest
+  if span < least_span - rounding_kelvins { return 0.0 }
+
+  margin = end_share * span + rounding_kelvins
   last = kelvins.find_where(kelvin => highest - kelvin <= margin) else panic("a row is the highest")
   beginning = kelvins[..last].find_last_where(kelvin => kelvin - lowest <= margin)
   if beginning is some(first) and samples[first].seconds < samples[last].seconds {
