@@ -1,10 +1,7 @@
 # Notes
 
 ## Open questions about the spec
-- **Should noise be allowed to lower the conversion?** The spec rejects a run whose conversion "ever decreases", so there is no tolerance. Noise in the flat tails is then enough to reject most real exports, so `--noise` lets the analyst integrate the peak alone. It is off by default, and the rule is just as strict inside the peak.
-- **Does a repeated rate stop the command, or set one run aside?** It stops the command, since nothing says which of the two runs to believe. A run that was already set aside doesn't count as a repeat.
-- **When are two rates the same?** A rate is measured from its file, so two runs of one program never agree exactly. Rates within 2% of the higher one count as the same.
-- **When do two residuals tie?** When they print the same: the root mean square, to four decimal places of conversion, which is finer than a calorimeter measures. Outside a tie, a model's extra parameters cost it nothing.
+- **Should a ramp be found in a run that also cools?** The rule takes the span over the whole file. So no row begins a ramp if the file starts near its highest temperature, or cools afterwards to well below where it started, as in 100 to 200 to 25 °C. All rows are then used, and the holds count in the rate.
 
 ## Rules that must always hold
 1. A run whose conversion ever decreases or goes above one never reaches a fit.
@@ -18,6 +15,10 @@
 9. How the rates are measured doesn't affect the fits of the runs that are accepted.
 
 ## Other rules that a user would notice
+- There is no tolerance for a decrease in the conversion. `--noise` leaves out the tails, and the rule is just as strict inside the peak.
+- A repeated rate stops the command. A run that was already set aside doesn't count as a repeat.
+- Rates within 2% of the higher one are the same.
+- Residuals tie when their root mean squares agree to four decimal places, as printed. Outside a tie, a model's extra parameters cost it nothing.
 - A run is also set aside if its file can't be read, it has fewer than three rows, its time goes back or never moves, a temperature isn't above absolute zero, its rate isn't positive, it has no net heat, or its numbers overflow.
 - Only a run's first fault is reported. A run that's set aside is named both on standard error and in the report.
 - Every row has as many fields as the header, or three if there's none. A column that isn't used has to be numeric too.
