@@ -34,9 +34,19 @@ fn overall_rms(residuals: [List<F64>], series: Series) -> F64 {
   root_mean_square(series.summing_order().flat_map(i => residuals[i]))
 }
 
+// Returns the position of the first point that's at least half converted. It's never the run's
+// first point, which has had no exposure to scale a guess by.
+fn halfway(run: Run) -> Int {
+  claim never panics
+  claim 0 < result < run.points.size
+  claim run.points[result - 1].conversion < 0.5 <= run.points[result].conversion
+
+  run.points.find_where(point => point.conversion >= 0.5) else panic("a run ends at 1")
+}
+
 // Returns the ln A at which the model gets halfway just when this run does.
 fn ln_prefactor_for(run: Run, curve: MasterCurve<F64>, model: Model, energy: F64) -> F64 {
-  half = run.points.find_where(point => point.conversion >= 0.5) else panic("a run ends at 1")
+  half = halfway(run)
 
   // This makes the rate constant 1 at that point, so that the exposure doesn't underflow.
   trial = energy / (predict.gas_constant * run.points[half].kelvin)

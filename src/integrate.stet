@@ -54,11 +54,23 @@ fn without_tails(heights: [F64], noise: Noise) -> List<F64> {
 // A NaN stands out, so that an overflow is still noticed.
 fn stands_out(height: F64, limit: F64) -> Bool { not (height.abs() <= limit) }
 
+spec fn goes_from_zero_to_one(shares: [F64]) -> Bool {
+  shares.size > 0 and shares[0] == 0.0 and shares[shares.size - 1] == 1.0
+}
+
 // Returns the share of the whole area that's been passed at each row, by the trapezoid rule. The
 // sign cancels, so a peak may point up or down.
 fn shares_of_area(samples: [Sample], heights: [F64]) -> List<F64> {
+  require samples.size > 0
+
+  claim if succeeds {
+    result.size == samples.size and goes_from_zero_to_one(result)
+  }
+
   var areas: List<F64> = [0.0], total = 0.0
   for i in 1..samples.size {
+    invariant areas.size == i and areas[0] == 0.0 and identical(areas[i - 1], total)
+
     total += (heights[i - 1] + heights[i]) / 2.0 * (samples[i].seconds - samples[i - 1].seconds)
     areas.push(total)
   }
@@ -68,9 +80,13 @@ fn shares_of_area(samples: [Sample], heights: [F64]) -> List<F64> {
   areas.map(area => area / total)
 }
 
-// Returns the conversion at each row. Nothing here keeps it rising or below one.
+// Returns the conversion at each row. Between its ends, nothing here keeps it rising or below one.
 pub fn conversions(samples: [Sample], baseline: Baseline, noise: Noise = 0.0) -> List<F64> {
   require samples.size > 0
+
+  claim if succeeds {
+    result.size == samples.size and goes_from_zero_to_one(result)
+  }
 
   shares_of_area(samples, without_tails(above_baseline(samples, baseline), noise))
 }

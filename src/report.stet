@@ -78,6 +78,8 @@ fn fit_section(rank: Int, fit: Fit) -> Text {
 
 // Returns the positions of the first points to reach each tenth of the conversion.
 fn tenths(run: Run) -> List<Int> {
+  claim every position in result { 0 <= position < run.points.size }
+
   var positions = List<Int>()
   for tenth in 1..10 {
     positions.push_unique(run.points.partition_point(point => point.conversion < F64(tenth) / 10.0))

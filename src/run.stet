@@ -17,6 +17,8 @@ pub type Run {
   claim any cold in @points {
     any hot in @points { hot.kelvin - cold.kelvin >= 0.999999 }
   }
+  claim @points.size >= 3
+  claim @points[0].conversion == 0.0 and @points[@points.size - 1].conversion == 1.0
   claim every point in @points { point.conversion <= 1.0 }
   claim every i in 1..@points.size { @points[i - 1].conversion <= @points[i].conversion }
 
@@ -24,6 +26,8 @@ pub type Run {
 const fewest_rows = 3
 
 fn check_samples(samples: [Sample]) {
+  claim if succeeds { samples.size >= 3 }
+
   if samples.size < fewest_rows { fail Rejection.too_few_rows(fewest_rows) }
   for i, sample in samples {
     if sample.kelvin <= 0.0 { fail Rejection.below_absolute_zero(sample.line) }
