@@ -12,12 +12,14 @@ pub type Run {
   pub readonly overall_slope: F64,  // of temperature against time, over all the rows
   pub readonly points: List<Point>,
 }
-  claim @rate > 0.0
+  claim @rate > 0.0 and @rate.is_finite()
   // Its temperatures span a kelvin, give or take rounding.
   claim any cold in @points {
     any hot in @points { hot.kelvin - cold.kelvin >= 0.999999 }
   }
   claim @points.size >= 3
+  claim every point in @points { point.kelvin > 0.0 }
+  claim every i in 1..@points.size { @points[i - 1].seconds <= @points[i].seconds }
   claim @points[0].conversion == 0.0 and @points[@points.size - 1].conversion == 1.0
   claim every point in @points { point.conversion <= 1.0 }
   claim every i in 1..@points.size { @points[i - 1].conversion <= @points[i].conversion }
@@ -26,12 +28,18 @@ pub type Run {
 const fewest_rows = 3
 
 fn check_samples(samples: [Sample]) {
-  claim if succeeds { samples.size >= 3 }
+  claim succeeds
+    == (samples.size >= 3
+      and (every sample in samples { sample.kelvin > 0.0 })
+      and (every i in 1..samples.size { samples[i - 1].seconds <= samples[i].seconds })
+      and samples[0].seconds != samples[samples.size - 1].seconds)
 
   if samples.size < fewest_rows { fail Rejection.too_few_rows(fewest_rows) }
+
+  // Both tests are negated so that a NaN doesn't pass.
   for i, sample in samples {
-    if sample.kelvin <= 0.0 { fail Rejection.below_absolute_zero(sample.line) }
-    if i > 0 and sample.seconds < samples[i - 1].seconds {
+    if not (sample.kelvin > 0.0) { fail Rejection.below_absolute_zero(sample.line) }
+    if i > 0 and not (samples[i - 1].seconds <= sample.seconds) {
       fail Rejection.time_goes_back(sample.line)
     }
   }
@@ -91,10 +99,21 @@ fn check_conversion(points: [Point]) {
   }
 }
 
+spec fn is_point_of(point: Point, sample: Sample) -> Bool {
+  point.line == sample.line
+    and identical(point.seconds, sample.seconds)
+    and identical(point.kelvin, sample.kelvin)
+}
+
 pub fn Run.new(name: Str, samples: [Sample], baseline: Baseline, noise: Noise = 0.0) -> Run {
+  claim if succeeds { result.name == name and result.points.size == samples.size }
+  claim if succeeds {
+    every i, point in result.points { is_point_of(point, samples[i]) }
+  }
+
   // The conversion that's checked is the one that was integrated, with no row dropped or adjusted.
   claim if succeeds {
-    result.points.size == samples.size and every i, point in result.points {
+    every i, point in result.points {
       identical(point.conversion, integrate.conversions(samples, baseline, noise)[i])
     }
   }
