@@ -49,12 +49,26 @@ fn only_column(
   quantity: Str,
   is_match: fn([Text]) -> Bool,
 ) -> Size {
+  claim if succeeds {
+    every i, name in names { is_match(name) == (i == result) }
+  }
+
   if names.count(name => is_match(name)) > 1 { fail Rejection.repeated_column(line, quantity) }
   names.find_where(name => is_match(name)) else fail Rejection.missing_column(line, quantity)
 }
 
 // Reads a header. A unit that it states takes the place of the one in `assumed`.
 pub fn from_header(names: [Str], line: Int, assumed: Units) -> Columns {
+  // Each quantity's column is the only one that names it.
+  claim if succeeds { result.width == names.size }
+  claim if succeeds {
+    every i, name in names {
+      (i == result.time) == words_of(name).any(word => means_time(word))
+        and (i == result.temperature) == words_of(name).any(word => means_temperature(word))
+        and (i == result.heat_flow) == names_heat_flow(words_of(name))
+    }
+  }
+
   words = names.map(words_of)
   time = only_column(words, line, "time", name => name.any(word => means_time(word)))
   temperature =

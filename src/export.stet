@@ -21,6 +21,13 @@ fn rows_of(lines: [Str]) -> List<Row> {
     }
   }
 
+  // There are no other rows, and each comes once, in the file's order.
+  claim every row in result {
+    1 <= row.line <= lines.size and row.text == lines[row.line - 1] and is_row(row.text)
+  }
+
+  claim every i in 1..result.size { result[i - 1].line < result[i].line }
+
   var rows = List<Row>()
   for index, text in lines {
     if is_row(text) { rows.push(Row { line: index + 1, text }) }
@@ -55,9 +62,18 @@ spec fn are_numbers(fields: [Str]) -> Bool {
   every field in fields { not field.is_empty() and field.to_float() is not none }
 }
 
+spec fn is_bad_field_on(reason: Rejection, line: Int) -> Bool {
+  reason is :missing_field(at, _) | :not_a_number(at, _, _) | :extra_field(at, _) and at == line
+}
+
 fn read_numbers(fields: [Str], width: Size, line: Int) -> List<F64> {
   claim succeeds == (fields.size == width and are_numbers(fields))
   claim if succeeds { result.size == width }
+  claim if succeeds {
+    every i, number in result { identical(fields[i].to_float(), some(number)) }
+  }
+
+  claim if fails reason { is_bad_field_on(reason, line) }
 
   var numbers = List<F64>()
   for index in 0..width {
@@ -78,8 +94,30 @@ pub fn decode(contents: [u8]) -> Text {
   if contents.utf8() is some(text) { text } else { Text.from_latin1(contents) }
 }
 
+spec fn is_sound(fields: [Str], layout: Columns) -> Bool {
+  fields.size == layout.width and are_numbers(fields)
+}
+
+// The factors are written out, so that a slip in the tables of units can't pass.
+spec fn has_numbers_of(sample: Sample, fields: [Str], layout: Columns) -> Bool {
+  factor = if layout.units.time is :min { 60.0 } else { 1.0 }
+  offset = if layout.units.temperature is :celsius { 273.15 } else { 0.0 }
+  is_sound(fields, layout)
+    and fields[layout.time].to_float() is some(time)
+    and fields[layout.temperature].to_float() is some(temperature)
+    and fields[layout.heat_flow].to_float() is some(heat_flow)
+    and identical(sample.seconds, time * factor)
+    and identical(sample.kelvin, temperature + offset)
+    and identical(sample.heat_flow, heat_flow)
+}
+
 fn read_sample(fields: [Str], layout: Columns, line: Int) -> Sample {
-  claim if succeeds { result.line == line and are_numbers(fields) }
+  claim succeeds == is_sound(fields, layout)
+  claim if succeeds {
+    result.line == line and has_numbers_of(result, fields, layout)
+  }
+
+  claim if fails reason { is_bad_field_on(reason, line) }
 
   numbers = read_numbers(fields, layout.width, line)
   Sample {
@@ -90,20 +128,72 @@ fn read_sample(fields: [Str], layout: Columns, line: Int) -> Sample {
   }
 }
 
+spec fn names_first_bad_row(
+  reason: Rejection,
+  rows: [Row],
+  separator: Separator,
+  layout: Columns,
+) -> Bool {
+  any i, bad in rows {
+    is_bad_field_on(reason, bad.line)
+      and not is_sound(separator.fields(bad.text), layout)
+      and every j in 0..i { is_sound(separator.fields(rows[j].text), layout) }
+  }
+}
+
+fn read_samples(rows: [Row], separator: Separator, layout: Columns) -> List<Sample> {
+  claim if succeeds { result.size == rows.size }
+  claim if succeeds {
+    every i, row in rows {
+      result[i].line == row.line and has_numbers_of(result[i], separator.fields(row.text), layout)
+    }
+  }
+
+  claim if fails reason { names_first_bad_row(reason, rows, separator, layout) }
+
+  rows.map(row => read_sample(separator.fields(row.text), layout, row.line))
+}
+
+// A file's first row decides its separator.
+spec fn fields_of(row: Row, first: Row) -> [Str] {
+  claim every field in result { field.size <= Size.max_items() }
+
+  separator_of(first.text).fields(row.text)
+}
+
+spec fn is_header(first: Row) -> Bool {
+  every field in fields_of(first, first) { field.to_float() is none }
+}
+
+spec fn layout_of(first: Row, assumed: Units) -> Columns fails Rejection {
+  if is_header(first) {
+    columns.from_header(fields_of(first, first), first.line, assumed)
+  } else {
+    Columns { width: 3, time: 0, temperature: 1, heat_flow: 2, units: assumed }
+  }
+}
+
 // The first row is a header if it has no number in it. It then has to name the columns, so a
 // spoiled row can't pass for one.
 pub fn parse(text: Str, assumed: Units) -> List<Sample> {
-  // Every row becomes a sample with its line's number, apart from a first one that's a header.
   spec all_rows = rows_of(text.lines())
-  claim if succeeds {
-    result.size == all_rows.size or result.size == all_rows.size - 1
+  spec data_rows = if all_rows.size > 0 and is_header(all_rows[0]) {
+    all_rows[1..]
+  } else {
+    all_rows
   }
 
-  claim if succeeds {
-    every i, sample in result {
-      row = all_rows[all_rows.size - result.size + i]
-      sample.line == row.line and are_numbers(separator_of(all_rows[0].text).fields(row.text))
+  // Every row but a header becomes a sample, with its own line and numbers.
+  claim if succeeds { result.size == data_rows.size }
+  claim if succeeds and all_rows.size > 0 {
+    layout_of(all_rows[0], assumed) returns layout and every i, row in data_rows {
+      result[i].line == row.line and has_numbers_of(result[i], fields_of(row, all_rows[0]), layout)
     }
+  }
+
+  // Unless its header is at fault, a file is only rejected for a bad row, and the first is named.
+  claim if fails reason and layout_of(all_rows[0], assumed) returns layout {
+    names_first_bad_row(reason, data_rows, separator_of(all_rows[0].text), layout)
   }
 
   rows = rows_of(text.lines())
@@ -118,5 +208,5 @@ pub fn parse(text: Str, assumed: Units) -> List<Sample> {
   }
 
   body = if has_header { rows[1..] } else { rows[..] }
-  body.map(row => read_sample(separator.fields(row.text), layout, row.line))
+  read_samples(body, separator, layout)
 }
