@@ -53,3 +53,63 @@ test "whichever field is spoiled, its line is named" (position: Position, is_bla
     expect read_rows(text) fails Rejection.not_a_number(line, field, "x")
   }
 }
+
+// The claims take splitting and a header's words as the code has them, so this writes whole files.
+type Hundredths = Int where -99_999 <= it <= 99_999
+type Filler = nothing | blank | spaces | comment | bare_comment
+data Written { filler: Filler, time: Hundredths, temperature: Hundredths, heat_flow: Hundredths }
+
+// A header's columns are rotated by `turn`, and a fourth one isn't used.
+type Turn = Int where 0 <= it < 4
+data Header { turn: Turn, units: Units }
+
+fn Filler.line(self) -> Str? {
+  match self {
+    :nothing => none
+    :blank => ""
+    :spaces => "   "
+    :comment => "# 1,2;3\t4"
+    :bare_comment => "#"
+  }
+}
+
+fn Header.names(self) -> List<Text> {
+  [
+    if @units.time is :min { "Time/min" } else { "t(s)" },
+    if @units.temperature is :celsius { "Temp./°C" } else { "T[K]" },
+    "DSC/(mW/mg)",
+    "Mass/mg",
+  ]
+}
+
+fn Header.arrange(self, fields: [Text]) -> List<Text> { fields[@turn..] + fields[..@turn] }
+
+test "an export is read back as it was written" (
+  header: Header?,
+  assumed: Units,
+  rows: List<Written>,
+) {
+  between = each(",", "; ", "\t", "  ")
+  units = header?.units else assumed
+  var lines = List<Text>(), expected = List<Sample>()
+  if header is some(it) { lines.push(it.arrange(it.names()).join(between)) }
+  for row in rows {
+    if row.filler.line() is some(line) { lines.push(line) }
+    numbers = [row.time, row.temperature, row.heat_flow].map(number => F64(number) / 100.0)
+    fields = numbers.map(number => number.to_fixed(2))
+    lines.push((header.map(it => it.arrange(fields + ["7"])) else fields).join(between))
+    expected.push(Sample {
+      line: lines.size,
+      seconds: if units.time is :min { 60.0 * numbers[0] } else { numbers[0] },
+      kelvin: if units.temperature is :celsius { numbers[1] + 273.15 } else { numbers[1] },
+      heat_flow: numbers[2],
+    })
+  }
+
+  expect parse(lines.join(each("\n", "\r\n")), assumed) == expected
+}
+
+test "a first row with a number in it is never a header" {
+  expect read_rows("time,temp,q,0\n1,30,0,0") fails Rejection.not_a_number(1, 1, "time")
+  expect read_rows(",20,\n1,30,0") fails Rejection.missing_field(1, 1)
+}

@@ -14,13 +14,23 @@ fn refused(messages: [Str]) -> CommandResult {
   CommandResult { exit_code: 2, stderr: messages.map(message => "kinfit: {message}\n").join("") }
 }
 
-table Spoiled | rows: Str                 | reason: Str {
-  missing     | "0,20,0\n1,,1\n2,60,0"    | "line 2: field 2 is missing"
-  escape      | "0,20,0\n1,40,\u{1b}"     | "line 2: field 3 isn't a number: \"\u{fffd}\""
-  cooling     | "0,60,0\n1,40,1\n2,20,0"  | "its heating rate, -20 K/min, isn't positive"
-  decreasing  | "0,20,0\n1,40,-1\n2,60,4" | "line 2: the conversion decreases, by 0.5"
-  above_one   | "0,20,4\n1,40,0\n2,60,-2" | "line 2: the conversion goes above one, by 1"
-  empty       | ""                        | "it has fewer than 3 rows"
+table Spoiled | rows: Str                     | reason: Str {
+  missing     | "0,20,0\n1,,1\n2,60,0"        | "line 2: field 2 is missing"
+  escape      | "0,20,0\n1,40,\u{1b}"         | "line 2: field 3 isn't a number: \"\u{fffd}\""
+  cooling     | "0,60,0\n1,40,1\n2,20,0"      | "its heating rate, -20 K/min, isn't positive"
+  decreasing  | "0,20,0\n1,40,-1\n2,60,4"     | "line 2: the conversion decreases, by 0.5"
+  above_one   | "0,20,4\n1,40,0\n2,60,-2"     | "line 2: the conversion goes above one, by 1"
+  empty       | ""                            | "it has fewer than 3 rows"
+  extra       | "0,20,0\n1,40,1,5"            | "line 2: there are more than 3 fields"
+  unnamed     | "time,temp,mass"              | "line 1: the header names no heat flow column"
+  named_twice | "t,time,temp,q"               | "line 1: the header names several time columns"
+  shared      | "time temp,q"                 | "line 1: the header names two quantities in one column"
+  fahrenheit  | "t,T (F),q"                   | "line 1: the unit of \"T (F)\" isn't known"
+  too_cold    | "0,20,0\n1,-273.15,1\n2,60,0" | "line 2: the temperature isn't above absolute zero"
+  backwards   | "0,20,0\n2,40,1\n1,60,0"      | "line 3: the time is earlier than in the row before"
+  instant     | "1,20,0\n1,40,1\n1,60,0"      | "every row has the same time"
+  huge        | "0,20,0\n1,40,1\n1e308,60,0"  | "its numbers are too large to compute with"
+  no_heat     | "0,20,0\n1,40,0\n2,60,0"      | "there's no net heat between the curve and the baseline"
 }
 
 test "a run that's set aside is named, and changes nothing else" with scenarios {
