@@ -17,7 +17,7 @@
 ## Other rules that a user would notice
 - There is no tolerance for a decrease in the conversion. `--noise` leaves out the tails, and the rule is just as strict inside the peak.
 - A repeated rate stops the command. A run that was already set aside doesn't count as a repeat.
-- Rates within 2% of the higher one are the same.
+- Rates within 2% of the higher one are the same. So are two that are just 2% apart, give or take rounding (a billionth of the higher one).
 - Residuals tie when their root mean squares agree to four decimal places, as printed. Outside a tie, a model's extra parameters cost it nothing.
 - A run is also set aside if its file can't be read, it has fewer than three rows, its time goes back or never moves, a temperature isn't above absolute zero, its rate isn't positive, it has no net heat, or its numbers overflow.
 - Only a run's first fault is reported. A run that's set aside is named both on standard error and in the report.

@@ -2,11 +2,21 @@
 import printf
 import ./run { Run }
 
+// A rate is clearly below another if it's lower by more than 2% of that one, and a billionth more
+// for rounding.
+spec fn is_clearly_below(low: F64, high: F64) -> Bool {
+  low < high and high - low > 0.020000001 * high
+}
+
+spec fn are_distinct(a: Run, b: Run) -> Bool {
+  is_clearly_below(a.rate, b.rate) or is_clearly_below(b.rate, a.rate)
+}
+
 // The runs are in order of heating rate.
 pub type Series { pub readonly runs: List<Run> }
   claim @runs.size >= 2
   claim every j in 0..@runs.size {
-    every i in 0..j { @runs[i].rate != @runs[j].rate }
+    every i in 0..j { is_clearly_below(@runs[i].rate, @runs[j].rate) }
   }
 
 pub type Refusal = too_few_rates(count: Int) | repeated_rate(rate: F64, first: Text, second: Text)
@@ -21,13 +31,30 @@ pub fn Refusal.message(self) -> Text {
   }
 }
 
-// Rates are measured, so two runs of one program differ a little.
-const rate_tolerance = 0.02
+// Rates are measured, so two runs of one program differ a little. The last digit keeps rounding
+// from separating two that are just 2% apart, such as 14.7 and 15.
+const rate_tolerance = 0.020000001
 
-fn is_same_rate(a: F64, b: F64) -> Bool { a == b or (a - b).abs() <= rate_tolerance * max(a, b) }
+fn is_same_rate(low: F64, high: F64) -> Bool {
+  not (low < high and high - low > rate_tolerance * high)
+}
 
 pub fn Series.new(accepted: [Run]) -> Series {
   claim if succeeds { is_permutation(result.runs, accepted) }
+
+  // Runs are only refused for being too few, or by the names of two that share a rate.
+  claim if fails :too_few_rates(count) { count == accepted.size and count < 2 }
+  claim if fails :repeated_rate(rate, first, second) {
+    any i, a in accepted {
+      any j, b in accepted {
+        i != j
+          and not are_distinct(a, b)
+          and a.name == first
+          and b.name == second
+          and a.rate == rate
+      }
+    }
+  }
 
   if accepted.size < 2 { fail Refusal.too_few_rates(accepted.size) }
   runs = accepted.sorted_by(run => run.rate)

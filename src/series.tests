@@ -42,3 +42,22 @@ test "two runs of one ramp are refused by name, whatever their holds" (
   runs = [Run("a", first.samples(rate), :zero), Run("b", second.samples(rate), :zero)]
   expect Series(runs) fails Refusal.repeated_rate(_, "a", "b") | Refusal.repeated_rate(_, "b", "a")
 }
+
+// In thousandths of a kelvin a minute. These are close enough that some pairs are repeats.
+type CloseRate = Int where 9_500 <= it <= 11_000
+
+test "close rates are refused just when two are within 2%" (rates: List<CloseRate>) {
+  ordered = rates.first_items(4).sorted()
+  gaps = List.filled_by(max(ordered.size - 1, 0), i => 49 * ordered[i + 1] - 50 * ordered[i])
+  text = outcome(rates.first_items(4).map(rate => F64(rate) / 1000.0))
+  expect text.contains("is repeated") == gaps.any(gap => gap <= 0)
+}
+
+test "rates that are just 2% apart are the same" {
+  // A slower run of three rows wouldn't span a kelvin.
+  for fiftieth in 20..2000 {
+    rates = [49, 50].map(count => F64(count * fiftieth) / 1000.0)
+    expect outcome(rates).contains("is repeated")
+    expect outcome([rates[0] - 1e-6, rates[1]]) == "run0 run1"
+  }
+}
