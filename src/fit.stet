@@ -23,7 +23,20 @@ pub fn root_mean_square(numbers: [F64]) -> F64 {
   (math.dot(numbers, numbers) / F64(numbers.size)).sqrt()
 }
 
+spec fn has_one_for_each_point(residuals: [List<F64>], series: Series) -> Bool {
+  residuals.size == series.runs.size
+    and every i, run in series.runs { residuals[i].size == run.points.size }
+}
+
+// A fit has an estimate for each of its model's parameters, and a residual for each point.
+pub spec fn is_whole(fit: Fit, series: Series) -> Bool {
+  fit.estimates.map(estimate => estimate.parameter) == fit.model.parameters()
+    and has_one_for_each_point(fit.residuals, series)
+}
+
 fn residuals_of(curve: MasterCurve<F64>, values: Values<F64>, series: Series) -> List<List<F64>> {
+  claim has_one_for_each_point(result, series)
+
   series.runs.map(run => {
     predicted = curve.conversions(values, run.points)
     List.filled_by(predicted.size, i => run.points[i].conversion - predicted[i])
@@ -77,23 +90,47 @@ fn values_of(model: Model, fitted: [F64]) -> Values<F64> {
   values
 }
 
+spec fn point_count(series: Series, position: Int) -> Int {
+  if 0 <= position < series.runs.size { series.runs[position].points.size } else { 0 }
+}
+
+proof fn counts_every_point(series: Series, order: [Int]) {
+  require is_permutation(order, range_list(0, series.runs.size))
+
+  claim order.sum(at => point_count(series, at)) == series.runs.sum(run => run.points.size)
+
+  permutation_sum(order, range_list(0, series.runs.size), at => point_count(series, at))
+}
+
 fn linearize(model: Model, fitted: [F64], series: Series) -> Linearized? {
+  // The sums have as many terms as the runs have points.
+  claim if result is some(all) { all.count == series.runs.sum(run => run.points.size) }
+
   parameters = model.parameters()
   values = Values { all: Dual.variables(values_of(model, fitted).all) }
   curve = try master_curve(model.family, values)
   var sums = Linearized(parameters.size), derivatives = List.filled(parameters.size, 0.0)
-  for position in series.summing_order() {
+  order = series.summing_order()
+  for done, position in order {
+    invariant sums.count == order[..done].sum(at => point_count(series, at))
+
     run = series.runs[position]
+    spec earlier = sums.count
     for i, predicted in curve.conversions(values, run.points) {
+      invariant sums.count == earlier + i
+
       for j, parameter in parameters { derivatives[j] = predicted.d[Int(parameter)] }
       sums.add(run.points[i].conversion - predicted.v, derivatives)
     }
   }
 
+  proof counts_every_point(series, order)
   sums
 }
 
 fn describe(model: Model, solution: Solution, series: Series) -> Fit {
+  claim result.model == model and is_whole(result, series)
+
   values = values_of(model, solution.parameters)
   curve = master_curve(model.family, values) else panic("the solution was evaluated")
   residuals = residuals_of(curve, values, series)
@@ -118,6 +155,8 @@ fn describe(model: Model, solution: Solution, series: Series) -> Fit {
 
 // Returns none if the runs' numbers are so extreme that the model can't be evaluated on them.
 pub fn fit_model(model: Model, series: Series) -> Fit? {
+  claim if result is some(fit) { fit.model == model and is_whole(fit, series) }
+
   guess = first_guess(model, series)
   start = model.parameters().map(parameter => guess.of(parameter))
   solution = try least_squares.minimize(start, fitted => linearize(model, fitted, series))

@@ -89,6 +89,36 @@ fn first_order_residuals(series: Series, energy: F64, ln_prefactor: F64) -> List
   })
 }
 
+// Returns runs of different lengths. A long hold at the start puts the fastest first in the sums.
+fn held_runs() -> List<Run> {
+  var held = ramp([0.0, 0.0, 1.0, 4.0, 2.0, 0.0], 20.0)
+  held[0] = export.Sample { ..held[0], seconds: -36_000.0, kelvin: held[1].kelvin }
+  [
+    Run("slow", ramp([0.0, 1.0, 2.0, 4.0, 5.0, 3.0, 1.0, 0.0], 5.0), :zero),
+    Run("middle", ramp([0.0, 1.0, 2.0, 5.0, 3.0, 1.0, 0.0], 10.0), :zero),
+    Run("held", held, :zero),
+  ]
+}
+
+test "in whatever order the runs are added up, each row counts once" {
+  series = Series(held_runs())
+  expect series.summing_order() == [2, 0, 1]
+
+  fit = fitted(:first_order, series)
+  parameters = fit.estimates.map(estimate => estimate.value)
+  plain = first_order_residuals(series, parameters[0], parameters[1])
+  sums = linearize(:first_order, parameters, series) else panic("it was fitted")
+  expect sums.sum_of_squares.is_near(math.dot(plain, plain), 1e-6)
+  expect fit.rms_residual.is_near((math.dot(plain, plain) / 21.0).sqrt(), 1e-6)
+  for i, residual in fit.residuals.flat_map(run => run) { expect residual.is_near(plain[i], 1e-6) }
+}
+
+test "the order of the files doesn't change a fit by a single bit" {
+  runs = held_runs()
+  order = each([0, 2, 1], [1, 0, 2], [1, 2, 0], [2, 0, 1], [2, 1, 0])
+  expect fitted(:nth_order, Series(order.map(i => runs[i]))) == fitted(:nth_order, Series(runs))
+}
+
 type Magnitude = Int where -300 <= it <= 300
 
 test "extreme numbers give no fit, or a finite one" (

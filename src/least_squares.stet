@@ -18,6 +18,8 @@ pub fn Linearized.new(parameter_count: Size) -> Linearized {
 
 // Adds an observation, given how far it's above its prediction, and that prediction's derivatives.
 pub fn Linearized.add(edit self, residual: F64, derivatives: [F64]) {
+  claim @count == old @count + 1
+
   for i, derivative in derivatives {
     for j, other in derivatives { @normal[i][j] += derivative * other }
     @descent[i] += derivative * residual

@@ -12,6 +12,8 @@ pub const gas_constant = 8.31446261815324e-3  // kJ/(mol K)
 
 // Returns the exposure at each point, by Simpson's rule along the measured temperatures.
 pub fn exposures<T: Elementary>(values: Values<T>, points: [Point]) -> List<T> {
+  claim result.size == points.size
+
   var totals = List<T>(), total = T(0.0), earlier = T(0.0)
   for i, point in points {
     rate = rate_constant(values, point.kelvin)
@@ -92,6 +94,8 @@ pub fn MasterCurve.conversion<T: Elementary>(self, exposure: T) -> T {
 
 // The sample is taken to be unreacted at the first point.
 pub fn MasterCurve.conversions<T: Elementary>(self, values: Values<T>, points: [Point]) -> List<T> {
+  claim result.size == points.size
+
   exposures(values, points).map(exposure => @conversion(exposure))
 }
 

@@ -13,6 +13,7 @@ pub type Run {
   pub readonly points: List<Point>,
 }
   claim @rate > 0.0 and @rate.is_finite()
+  claim @overall_slope.is_finite()
   // Its temperatures span a kelvin, give or take rounding.
   claim any cold in @points {
     any hot in @points { hot.kelvin - cold.kelvin >= 0.999999 }

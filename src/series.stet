@@ -73,5 +73,11 @@ pub fn Series.new(accepted: [Run]) -> Series {
 // curves don't determine moves with the rounding of those sums, so this order is kept apart from
 // the heating rates, which mustn't affect a fit.
 pub fn Series.summing_order(self) -> List<Int> {
+  // Each run is added exactly once.
+  claim is_permutation(result, range_list(0, @runs.size))
+  claim every i in 1..result.size {
+    not (@runs[result[i]].overall_slope < @runs[result[i - 1]].overall_slope)
+  }
+
   List.filled_by(@runs.size, i => i).sorted_by(i => @runs[i].overall_slope)
 }
