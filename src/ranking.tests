@@ -8,7 +8,9 @@ fn fit_with(model: Model, rms_residual: F64) -> Fit {
 }
 
 fn order_of(scores: [(Model, F64)]) -> Text {
-  rank(scores.map(((model, rms)) => fit_with(model, rms))).map(fit => fit.model.code).join(" ")
+  Ranking(scores.map(((model, rms)) => fit_with(model, rms)), []).fits
+    .map(fit => fit.model.code)
+    .join(" ")
 }
 
 test "the lower residual comes first, however many parameters it takes" {
@@ -21,7 +23,7 @@ test "a tie goes to the model with fewer parameters" {
 }
 
 test "no fit is put behind one that's visibly worse" (scores: List<(Model, u8)>) {
-  ranked = rank(scores.map(((model, score)) => fit_with(model, F64(score) * 1e-5)))
+  ranked = Ranking(scores.map(((model, score)) => fit_with(model, F64(score) * 1e-5)), []).fits
   for j, fit in ranked {
     expect ranked[..j].all(earlier => earlier.rms_residual < fit.rms_residual + 1e-4)
   }

@@ -31,7 +31,7 @@ fn two_fits() -> Ranking {
     rms_residual: 0.288675,
   }
 
-  Ranking { fits: [good, stuck], unfitted: [:kamal] }
+  Ranking([good, stuck], [:kamal])
 }
 
 test "the whole report" {
