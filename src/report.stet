@@ -26,6 +26,8 @@ fn run_row(run: Run) -> List<Text> {
 }
 
 fn runs_section(series: Series, set_aside: [SetAside]) -> Text {
+  claim result.bytes.ends_with(set_aside.flat_map(run => "{run.message()}\n".bytes))
+
   var text = "Runs\n"
   text += columns(["file", "K/min", "rows", "from K", "to K"], series.runs.map(run_row), [0])
   for run in set_aside { text += "{run.message()}\n" }
@@ -40,7 +42,17 @@ fn warning(fit: Fit) -> Text {
   if fit.estimates[0].value <= 0.0 { "E isn't positive" } else { "" }
 }
 
+spec fn is_row_for(row: [Text], rank: Int, fit: Fit) -> Bool {
+  row.size >= 4
+    and row[0] == "{rank}"
+    and row[1] == fit.model.code
+    and row[2] == "{fit.estimates.size}"
+    and row[3] == rms_text(fit.rms_residual)
+}
+
 fn ranking_row(rank: Int, fit: Fit) -> List<Text> {
+  claim is_row_for(result, rank, fit)
+
   var row: List<Text> = ["{rank}", fit.model.code, "{fit.estimates.size}"]
   row.push(rms_text(fit.rms_residual))
   for residuals in fit.residuals { row.push(rms_text(root_mean_square(residuals))) }
@@ -49,6 +61,13 @@ fn ranking_row(rank: Int, fit: Fit) -> List<Text> {
 }
 
 fn ranking_section(series: Series, ranking: Ranking) -> Text {
+  // The table has a row for each fit, numbered from 1 in the ranking's order.
+  claim any columns(_, rows, _) returned laid_out {
+    rows.size == ranking.fits.size
+      and (every i, fit in ranking.fits { is_row_for(rows[i], i + 1, fit) })
+      and result.contains(laid_out)
+  }
+
   var heading: List<Text> = ["rank", "model", "parameters", "all runs"]
   for run in series.runs { heading.push("{rate_text(run.rate)} K/min") }
   rows = List.filled_by(ranking.fits.size, i => ranking_row(i + 1, ranking.fits[i]))
@@ -68,6 +87,8 @@ fn estimate_row(estimate: Estimate) -> List<Text> {
 }
 
 fn fit_section(rank: Int, fit: Fit) -> Text {
+  claim result.starts_with("{rank}. {fit.model.code}: ")
+
   var text = "{rank}. {fit.model.code}: {fit.model.title}, f(a) = {fit.model.formula}\n"
   if not warning(fit).is_empty() { text += "Don't rely on this fit: {warning(fit)}\n" }
   text += columns(["parameter", "value", "standard error"], fit.estimates.map(estimate_row), [0])
@@ -107,9 +128,23 @@ fn residuals_section(series: Series, fits: [Fit], has_all_rows: Bool) -> Text {
   "Residuals, as measured less predicted conversion\n{columns(heading, rows, [])}"
 }
 
+fn sections(
+  series: Series,
+  set_aside: [SetAside],
+  ranking: Ranking,
+  has_all_rows: Bool,
+) -> List<Text> {
+  claim result.size == ranking.fits.size + 3
+  claim result[0] == runs_section(series, set_aside)
+    and result[1] == ranking_section(series, ranking)
+  claim every i, fit in ranking.fits { result[2 + i] == fit_section(i + 1, fit) }
+
+  var all: List<Text> = [runs_section(series, set_aside), ranking_section(series, ranking)]
+  for i, fit in ranking.fits { all.push(fit_section(i + 1, fit)) }
+  all.push(residuals_section(series, ranking.fits, has_all_rows))
+  all
+}
+
 pub fn render(series: Series, set_aside: [SetAside], ranking: Ranking, has_all_rows: Bool) -> Text {
-  var sections: List<Text> = [runs_section(series, set_aside), ranking_section(series, ranking)]
-  for i, fit in ranking.fits { sections.push(fit_section(i + 1, fit)) }
-  sections.push(residuals_section(series, ranking.fits, has_all_rows))
-  sections.join("\n")
+  sections(series, set_aside, ranking, has_all_rows).join("\n")
 }

@@ -1,3 +1,4 @@
+import ./models { Model }
 import ./synthetic { ramp }
 
 fn two_runs() -> Series {
@@ -85,4 +86,43 @@ test "a fit whose energy isn't positive is marked" {
   var fit = copy two_fits().fits[0]
   fit.estimates[0].value = -3.0
   expect warning(fit) == "E isn't positive"
+}
+
+// In hundred-thousandths, and so few that residuals often tie once they're rounded.
+type Residual = Int where 0 <= it <= 40
+
+fn fit_with(model: Model, residual: Residual) -> Fit {
+  rms_residual = F64(residual) / 1e5
+  estimates =
+    model.parameters().map(parameter => Estimate { parameter, value: 1.0, standard_error: none })
+  residuals = List.filled(2, List.filled(3, rms_residual))
+  Fit { model, estimates, correlation: none, has_converged: true, residuals, rms_residual }
+}
+
+test "as printed, the models are in order, and in the same one throughout" (
+  residuals: [Residual; 9],
+) {
+  fits = Model.all.map(model => fit_with(model, residuals[Int(model)]))
+  printed = render(two_runs(), [], Ranking(fits, []), has_all_rows: true)
+  parts = printed.split_text("\n\n").map(part => part.lines())
+  rows = parts[1][2..].map(line => line.words().list())
+  codes = rows.map(row => row[1])
+  expect codes.sorted() == Model.all.map(model => model.code).sorted()
+
+  // These are the residual and the number of parameters. Each has a fixed width, so it sorts as
+  // text.
+  expect rows.map(row => (row[3], row[2])).is_sorted()
+
+  expect parts[11][1].words().list()[4..] == codes
+  for i, row in rows {
+    fit = fits.first_where(fit => fit.model.code == row[1]) else panic("it's one of the models")
+    expect row[0] == "{i + 1}" and parts[2 + i][0].starts_with("{i + 1}. {row[1]}: ")
+    expect (row[3].to_float() else 1.0).is_near(fit.rms_residual, 5.1e-5)
+    expect parts[11][2].words().get(4 + i) == fit.rms_residual.to_fixed(6)
+  }
+}
+
+test "models that tie on residual and parameters come in a fixed order" {
+  ranking = Ranking(Model.all.map(model => fit_with(model, 10)), [])
+  expect ranking.fits.map(fit => fit.model.code).join(" ") == "F1 F2 A2 A3 Fn Am Cn SB Cnm"
 }
