@@ -32,6 +32,9 @@ Options is cli.Cli {
 }
 
 fn load(file: cli.File, options: Options) -> Run {
+  claim before io.read(path, _) { path == file.path() }
+  claim if succeeds { result.name == file.text() }
+
   contents = io.read(file.path()) catch e { fail Rejection.unreadable("{e.reason}") }
   units = Units { time: options.time_unit, temperature: options.temperature_unit }
   Run(file.text(), export.parse(export.decode(contents), units), options.baseline, options.noise)
@@ -40,8 +43,23 @@ fn load(file: cli.File, options: Options) -> Run {
 data Screened { accepted: List<Run> = [], set_aside: List<SetAside> = [] }
 
 fn screen(options: Options) -> Screened {
-  // Each file is either accepted or set aside.
+  // Each file is either accepted or set aside, once, and under its own name.
   claim result.accepted.size + result.set_aside.size == options.files.size
+  claim every name: Text {
+    result.accepted.count(run => run.name == name) + result.set_aside.count(run => run.name == name)
+      == options.files.count(file => file.text() == name)
+  }
+
+  // The files are loaded in turn. Every run is kept, and every rejection is under its file's name.
+  claim load.calls.size == options.files.size
+  claim before load(file, _) { identical(options.files.get(load.calls.size), some(file)) }
+  claim every load returned run {
+    any kept in result.accepted { identical(kept, run) }
+  }
+
+  claim every load(file, _) failed reason {
+    any run in result.set_aside { run.name == file.text() and identical(run.rejection, reason) }
+  }
 
   var screened = Screened {}
   for file in options.files {
@@ -65,9 +83,43 @@ table Exit        | code: u8 {
 
 fn complain(message: Str) { Log.line("kinfit: {system.unquoted_line(message)}") }
 
-fn analyze(options: Options) -> Exit {
-  Screened { accepted, set_aside } = screen(options)
+fn announce(set_aside: [SetAside]) {
+  claim complain.calls.size == set_aside.size
+  claim before complain(message) { message == set_aside[complain.calls.size].message() }
+
   for run in set_aside { complain(run.message()) }
+}
+
+fn analyze(options: Options) -> Exit {
+  // Every run that's set aside is named, whether or not the rest can be fitted.
+  claim last screen returned screened
+    and last announce(runs) returned _
+    and identical(runs, screened.set_aside)
+
+  // What's fitted is all of the accepted runs, and what's printed is the report of that ranking.
+  claim before ranking.compare_models(series) {
+    last screen returned screened and is_permutation(series.runs, screened.accepted)
+  }
+
+  claim before report.render(series, set_aside, ranked, _) {
+    (last screen returned screened and identical(set_aside, screened.set_aside))
+      and (last ranking.compare_models(fitted) returned made
+        and identical(fitted, series)
+        and identical(made, ranked))
+  }
+
+  claim before io.write_stdout(bytes) { last report.render returned text and bytes == text.bytes }
+
+  // Only a refusal of the rates keeps the report from being printed.
+  claim Series.new failed _ or io.write_stdout called
+  claim if result is :all_runs_fitted | :some_set_aside {
+    io.write_stdout returned _
+      and last screen returned screened
+      and (result is :all_runs_fitted) == screened.set_aside.is_empty()
+  }
+
+  Screened { accepted, set_aside } = screen(options)
+  announce(set_aside)
   if options.noise == 0.0 and set_aside.any(run => run.rejection.may_be_noise()) {
     complain("if that's only noise before or after the peak, give its size with --noise")
   }

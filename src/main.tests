@@ -48,6 +48,57 @@ test "a run that's set aside is named, and changes nothing else" with scenarios 
   })
 }
 
+type Kind = sound | missing | spoiled | cooling
+type Kinds = List<Kind> where 2 <= it.size <= 5
+
+// Writes the file at this position. Returns the reason for which it should be set aside, if any.
+fn Kind.write(self, name: Str, position: Int) -> Text? {
+  rate = 20 - 3 * position
+  match self {
+    :sound => {
+      write_file(name, "0,20,0\n1,{20 + rate},1\n2,{20 + 2 * rate},3\n3,{20 + 3 * rate},0\n")
+      none
+    }
+    :missing => "it can't be read: no such file or folder"
+    :spoiled => {
+      write_file(name, "{"\n".repeat(position)}0,20,\n")
+      "line {position + 1}: field 3 is missing"
+    }
+    :cooling => {
+      write_file(name, "0,{20 + 2 * rate},0\n1,{20 + rate},1\n2,20,0\n")
+      "its heating rate, -{rate} K/min, isn't positive"
+    }
+  }
+}
+
+test "each file is reported once, with its own rate or reason" (kinds: Kinds) with scenarios {
+  with_tool(() => {
+    names = List.filled_by(kinds.size, i => "run{i}")
+    var fitted = List<Text>(), notices = List<Text>()
+    for i, kind in kinds {
+      if kind.write(names[i], i) is some(reason) {
+        notices.push("{names[i]} is set aside: {reason}")
+      } else {
+        fitted.insert(0, "{names[i]} {20 - 3 * i}")
+      }
+    }
+
+    outcome = run_command("-b zero {names.join(" ")}")
+    if fitted.size < 2 {
+      notices.push("a fit needs two heating rates or more, and has {fitted.size}")
+      expect outcome == refused(notices)
+      return
+    }
+
+    expect outcome.exit_code == if notices.is_empty() { 0 } else { 1 }
+    expect outcome.stderr == refused(notices).stderr
+
+    listed = outcome.stdout.cut_text("\n\n").0.lines()[2..]
+    expect listed[..fitted.size].map(line => line.words().list()[..2].join(" ")) == fitted
+    expect listed[fitted.size..].map(line => Text(line)) == notices
+  })
+}
+
 test "nothing is fitted if only one rate remains" with scenarios {
   with_tool(() => {
     expect run_command("-b zero slow gone") == refused([
