@@ -157,6 +157,30 @@ test "noisy tails are rejected unless --noise covers them" with scenarios {
   })
 }
 
+test "the chosen baseline is the one that's subtracted" with scenarios {
+  (baseline, rows) = each(
+    ("flat", "0,20,7\n1,30,8\n2,40,10\n3,50,8\n4,60,7\n"),
+    ("linear", "0,20,7\n1,30,10\n2,40,14\n3,50,14\n4,60,15\n"),
+  )
+
+  with_tool(() => {
+    subtracted = run_command("-b zero slow fast")
+    write_file("fast", rows)
+    expect run_command("-b {baseline} slow fast") == subtracted
+    expect run_command("-b zero slow fast") != subtracted
+  })
+}
+
+test "it isn't a success if no model can be evaluated" with scenarios {
+  with_tool(() => {
+    write_file("frozen", "t (s),T (K),q\n0,1e-300,1\n60,1e-300,0\n60,2,1\n")
+    outcome = run_command("-b zero slow frozen")
+    expect outcome.exit_code == 2
+    expect outcome.stderr == "kinfit: no model can be evaluated on these runs\n"
+    expect outcome.stdout.count(" can't be evaluated on these runs\n") == 9
+  })
+}
+
 test "the options give the units of a file that has no header" with scenarios {
   with_tool(() => {
     outcome = run_command("-b zero --time-unit s --temperature-unit kelvin slow fast")
