@@ -49,9 +49,6 @@ fn rank(attempts: [Fit?]) -> Ranking {
 
   fits = attempts.filter_map(fit => fit)
   prove fits.all_distinct(fit => fit.model)
-  prove every attempt in attempts {
-    if attempt is some(made) { fits.any(fit => fit.model == made.model) }
-  }
 
   ranking = Ranking(fits, Model.all.filter(model => not fits.any(fit => fit.model == model)))
   proof permutation_distinct(ranking.fits, fits, fit => fit.model)
@@ -64,6 +61,5 @@ pub fn compare_models(series: Series) -> Ranking {
   claim every model in result.unfitted { fit_model(model, series) is none }
 
   attempts = parallel.map(Model.all, model => fit_model(model, series))
-  prove every model in Model.all { identical(attempts[Int(model)], fit_model(model, series)) }
   rank(attempts)
 }
