@@ -111,11 +111,15 @@ fn analyze(options: Options) -> Exit {
   claim before io.write_stdout(bytes) { last report.render returned text and bytes == text.bytes }
 
   // Only a refusal of the rates keeps the report from being printed.
+  claim before Series.new(runs) {
+    last screen returned screened and identical(runs, screened.accepted)
+  }
+
   claim Series.new failed _ or io.write_stdout called
-  claim if result is :all_runs_fitted | :some_set_aside {
+  claim if result.code <= 1 {
     io.write_stdout returned _
       and last screen returned screened
-      and (result is :all_runs_fitted) == screened.set_aside.is_empty()
+      and (result.code == 0) == screened.set_aside.is_empty()
   }
 
   Screened { accepted, set_aside } = screen(options)
