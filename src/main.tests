@@ -302,3 +302,29 @@ test "a run that only wobbles around one temperature is set aside" with scenario
     ])
   })
 }
+
+test "℃ in a header takes the place of the option" with scenarios {
+  with_tool(() => {
+    write_file("sign.csv", "Time (min),Temperature (℃),Heat Flow\n{plain_rows}")
+    outcome = run_command("-b zero --temperature-unit kelvin slow sign.csv")
+    expect outcome.stdout.contains("sign.csv     10     6  373.15  473.15\n")
+  })
+}
+
+test "a header's letters count even if they aren't ASCII" with scenarios {
+  (names, reason) = each(
+    ("Time,Temperature (℉),DSC", `the unit of "Temperature (℉)" isn't known`),
+    ("t,T (К),DSC", `the unit of "T (К)" isn't known`),  // This К is Cyrillic.
+    ("Time (秒),Temperature,DSC", `the unit of "Time (秒)" isn't known`),
+    ("Time (µs),Temperature,DSC", `the unit of "Time (µs)" isn't known`),
+    ("Time,ΔT (°C),DSC", "the header names no temperature column"),
+  )
+
+  with_tool(() => {
+    write_file("odd.csv", "{names}\n{plain_rows}")
+    expect run_command("-b zero slow odd.csv") == refused([
+      "odd.csv is set aside: line 1: {reason}",
+      "a fit needs two heating rates or more, and has 1",
+    ])
+  })
+}
