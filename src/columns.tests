@@ -1,3 +1,7 @@
+import unicode
+
+const si = Units { time: :s, temperature: :kelvin }
+
 fn header(names: Str) -> Columns { from_header(names.split(',').list(), 1, Units {}) }
 
 test "columns are found by their names, in any order" {
@@ -8,7 +12,6 @@ test "columns are found by their names, in any order" {
 }
 
 test "a header's units take the place of the assumed ones" {
-  si = Units { time: :s, temperature: :kelvin }
   expect header("Time (s),Sample Temperature [K],Heat Flow (W/g)").units == si
   expect from_header(["time_min", "temp_degC", "HF"], 1, si).units == Units {}
   expect from_header(["Time", "Temperature", "HeatFlow"], 1, si).units == si
@@ -20,4 +23,43 @@ test "a header that leaves a doubt is rejected" {
   expect header("time (ms),temp,dsc") fails Rejection.unknown_unit(1, "time (ms)")
   expect header("time,temp (°F),dsc") fails Rejection.unknown_unit(1, "temp (°F)")
   expect header("time temp dsc") fails Rejection.shared_column(1)
+}
+
+// Returns the units that these names are read in, or none if they're rejected.
+fn units_of(time: Str, temperature: Str, assumed: Units) -> Units? {
+  some(from_header([time, temperature, "DSC"], 1, assumed).units) catch _ { none }
+}
+
+// Latin-1, Greek, Cyrillic, kana, Chinese and Korean. º and ø are left out, as degree signs.
+fn foreign_letters() -> List<Char> {
+  blocks = [(0xa0, 0x100), (0x386, 0x500), (0x3041, 0x3097), (0x7900, 0x7a00), (0xcd00, 0xce00)]
+  codes = blocks.flat_map(((from, to)) => List.filled_by(to - from, i => u32(from + i)))
+  codes.filter_map(code => Char.of(code)).filter(c => unicode.is_letter(c) and c is not 'º' | 'ø')
+}
+
+test "in any alphabet, the options have no say over a unit that's stated" {
+  (opening, closing) = each((" (", ")"), ("/", ""), ("_", ""), ("（", "）"))
+  symbols: List<Char> = ['℃', '℉', '\u{212a}', '㎳', 'ｓ']
+  for unit in foreign_letters() + symbols {
+    stated = "{opening}{unit}{closing}"
+    expect units_of("t{stated}", "T (K)", si) == units_of("t{stated}", "T (K)", Units {})
+    expect units_of("t (s)", "T{stated}", si) == units_of("t (s)", "T{stated}", Units {})
+  }
+}
+
+test "one more letter makes it another unit, or another quantity" {
+  for c in foreign_letters().filter(c => unicode.is_upper(c) or unicode.is_lower(c)) {
+    expect header("t ({c}s),T,q") fails Rejection.unknown_unit(1, _)
+    expect header("t,T ({c}K),q") fails Rejection.unknown_unit(1, _)
+    expect header("{c}t,T,q") fails Rejection.missing_column(1, "time")
+    expect header("t,{c}T,q") fails Rejection.missing_column(1, "temperature")
+    expect header("t,T,{c}q") fails Rejection.missing_column(1, "heat flow")
+  }
+}
+
+// The last three are what a degree sign becomes when a file's encoding is mistaken.
+test "a degree sign is read however it's written" {
+  unit = each("℃", "°C", "ºC", "˚C", "øC", "Â°C", "\u{fffd}C")
+  name = each("T ({unit})", "T{unit}", "Temp{unit}", "温度T/{unit}")
+  expect units_of("t (min)", name, si) == Units {}
 }
