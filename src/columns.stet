@@ -1,4 +1,5 @@
 // Works out which column of an export holds what, and in which unit.
+import unicode
 import ./rejection { Rejection }
 
 pub table TimeUnit | seconds: F64 | spellings: Str {
@@ -21,10 +22,23 @@ pub fn without_header(units: Units) -> Columns {
   Columns { width: 3, time: 0, temperature: 1, heat_flow: 2, units }
 }
 
-// Returns the ASCII words of a column's name, so "Temp./°C" has "Temp" and "C".
+// Chinese and Japanese have no spaces, so a word also ends where their letters meet cased ones.
+type CharKind = cased_letter | uncased_letter | other
+
+fn kind_of(c: Char) -> CharKind {
+  if not unicode.is_letter(c) { return :other }
+  if unicode.category(c) is :other_letter { :uncased_letter } else { :cased_letter }
+}
+
+// º is typed for a degree sign, and Â° and ø are those of UTF-8 and DOS, taken for Latin-1.
+const look_alikes = [("º", "°"), ("Â°", "°"), ("ø", "°"), ("∆", "Δ")]
+
+// Returns the words of a column's name in any alphabet, so "Temp./℃" has "Temp" and "C".
 fn words_of(name: Str) -> List<Text> {
-  spaced = Text.from_latin1(name.bytes.map(byte => if byte.is_letter() { byte } else { ' ' }))
-  spaced.words().map(word => Text(word))
+  var text = Text(name)
+  for (written, meant) in look_alikes { text = text.replace(written, meant) }
+  chars = unicode.nfkc(text).char_list()
+  chars.chunks_by(kind_of).filter(run => kind_of(run[0]) != :other).map(run => Text.from_chars(run))
 }
 
 // The symbols t and T differ only in their case.

@@ -17,9 +17,13 @@ test "a header's units take the place of the assumed ones" {
   expect from_header(["Time", "Temperature", "HeatFlow"], 1, si).units == si
 }
 
+test "a difference in temperature isn't the temperature" {
+  expect header("time,{each("Δ", "∆", "d")}T (K),temp,dsc").temperature == 2
+}
+
 test "a header that leaves a doubt is rejected" {
   expect header("time,temperature,mass") fails Rejection.missing_column(1, "heat flow")
-  expect header("time,ΔT (K),temp,dsc") fails Rejection.repeated_column(1, "temperature")
+  expect header("time,T (K),temp,dsc") fails Rejection.repeated_column(1, "temperature")
   expect header("time (ms),temp,dsc") fails Rejection.unknown_unit(1, "time (ms)")
   expect header("time,temp (°F),dsc") fails Rejection.unknown_unit(1, "temp (°F)")
   expect header("time temp dsc") fails Rejection.shared_column(1)
