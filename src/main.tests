@@ -328,3 +328,11 @@ test "a header's letters count even if they aren't ASCII" with scenarios {
     ])
   })
 }
+
+test "a unit that's joined to the temperature's name still counts" with scenarios {
+  with_tool(() => {
+    write_file("joined.csv", "Time,TempK,HeatFlow\n{plain_rows}")
+    outcome = run_command("-b zero slow joined.csv")
+    expect outcome.stdout.contains("joined.csv     10     6  100.00  200.00\n")
+  })
+}
