@@ -67,3 +67,12 @@ test "a degree sign is read however it's written" {
   name = each("T ({unit})", "T{unit}", "Temp{unit}", "温度T/{unit}")
   expect units_of("t (min)", name, si) == Units {}
 }
+
+test "the temperature's unit is read the same with or without a space before it" (assumed: Units) {
+  name = each("Temp", "temp", "TEMP", "Temperature", "Température", "Temperatur", "Temperatura")
+  expect units_of("t", name, assumed) == assumed
+
+  for unit in ["C", "c", "DegC", "Celsius", "K", "k", "Kelvin", "F", "f", "DegF", "R", "mK"] {
+    expect units_of("t", "{name}{unit}", assumed) == units_of("t", "{name} {unit}", assumed)
+  }
+}
