@@ -23,7 +23,7 @@
 - Only a run's first fault is reported. A run that's set aside is named both on standard error and in the report.
 - Every row has as many fields as the header, or three if there's none. A column that isn't used has to be numeric too.
 - A first row with no number in it is a header. It has to name each quantity once: `time` or `t`; `temp…` or `T`; and `heat flow`, `DSC`, `HF` or `q`.
-- The last word of the time or temperature column's name is its unit, which overrides the option. An unknown unit rejects the run.
+- The last word of the time or temperature column's name is its unit, which overrides the option. An unknown unit rejects the run. Letters that are joined to `temp` or `temperature` are such a word too, as in `TempK`. `température`, `temperatur` and `temperatura` are whole names.
 - A header's words may be in any alphabet, so `µs` and `秒` are unknown units, and `ΔT` isn't `T`. `℃` is `°C`.
 - A file is UTF-8 or Latin-1, with decimal points. A decimal comma is non-numeric.
 - A temperature that's past one of the heating rate's limits by no more than rounding (1e-9 K) is on it.

@@ -51,10 +51,18 @@ fn names_heat_flow(words: [Text]) -> Bool {
     or words.any(word => word.lower_ascii() is "dsc" | "hf" | "q")
 }
 
-// A unit is the last word of a name, unless that word is the quantity itself.
+// Each comes before those that it begins with.
+const temperature_names = ["temperature", "température", "temperatura", "temperatur", "temp"]
+
+// A unit is the last word of a name, unless that word is the quantity itself. A word that only
+// begins with the temperature's name, such as TempK, has its unit in the rest.
 fn unit_word(words: [Text], means_quantity: fn(Str) -> Bool) -> Text? {
   last = try words.last()
-  if means_quantity(last) { none } else { last.lower_ascii() }
+  word = unicode.lower(last)
+  if not means_quantity(last) { return word }
+
+  name = try temperature_names.first_where(name => word.starts_with(name))
+  if word == name { none } else { Text(word.trim_prefix(name)) }
 }
 
 fn only_column(
