@@ -336,3 +336,12 @@ test "a unit that's joined to the temperature's name still counts" with scenario
     expect outcome.stdout.contains("joined.csv     10     6  100.00  200.00\n")
   })
 }
+
+test "a guess that overflows isn't reported as a fit" with scenarios {
+  with_tool(() => {
+    write_file("cold", "t,T (K),q\n0,3,1\n1,1,9\n2,5,0\n")
+    outcome = run_command("-b zero slow cold")
+    expect outcome.exit_code == 0
+    expect not outcome.stdout.contains("-inf")
+  })
+}

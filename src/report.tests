@@ -126,3 +126,10 @@ test "models that tie on residual and parameters come in a fixed order" {
   ranking = Ranking(Model.all.map(model => fit_with(model, 10)), [])
   expect ranking.fits.map(fit => fit.model.code).join(" ") == "F1 F2 A2 A3 Fn Am Cn SB Cnm"
 }
+
+test "a prefactor that's beyond a float's range is printed as a power of e" {
+  ln_prefactor = each(836.06, -800.5)
+  var fit = copy two_fits().fits[0]
+  fit.estimates[1].value = ln_prefactor
+  expect fit_section(1, fit).contains("prefactor A: exp({ln_prefactor}) 1/s\n")
+}
