@@ -156,6 +156,9 @@ fn describe(model: Model, solution: Solution, series: Series) -> Fit {
 // Returns none if the runs' numbers are so extreme that the model can't be evaluated on them.
 pub fn fit_model(model: Model, series: Series) -> Fit? {
   claim if result is some(fit) { fit.model == model and is_whole(fit, series) }
+  claim if result is some(fit) {
+    every estimate in fit.estimates { estimate.value.is_finite() }
+  }
 
   guess = first_guess(model, series)
   start = model.parameters().map(parameter => guess.of(parameter))

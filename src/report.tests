@@ -133,3 +133,18 @@ test "a prefactor that's beyond a float's range is printed as a power of e" {
   fit.estimates[1].value = ln_prefactor
   expect fit_section(1, fit).contains("prefactor A: exp({ln_prefactor}) 1/s\n")
 }
+
+type LnPrefactor = Int where -2000 <= it <= 2000
+
+test "the printed prefactor is the one that was fitted" (whole: LnPrefactor) {
+  var fit = copy two_fits().fits[0]
+  fit.estimates[1].value = F64(whole) + 0.25
+  text = fit_section(1, fit).cut_text("prefactor A: ").1?.cut(' ').0 else panic("it's printed")
+  logarithm = if text.strip_prefix("exp(") is some(rest) {
+    rest.trim_suffix(")").to_float()
+  } else {
+    text.to_float().map(prefactor => prefactor.ln())
+  }
+
+  expect logarithm is some(value) and value.is_near(F64(whole) + 0.25, 1e-3)
+}
