@@ -32,4 +32,5 @@
 - With `--noise`, the rows in the tails stay in the fit, at a conversion of 0 or 1.
 - Every row has the same weight, so a run with more rows counts for more.
 - The order of the files doesn't affect the fits. Models that tie on both residual and number of parameters come in a fixed order.
+- A prefactor above about 1e308 or below about 1e-308 is printed as a power of e, as in `exp(836.06)`.
 - Parameters aren't held to a physical range. A fit that didn't converge, or whose E isn't positive, is marked, and is still ranked by its residual.

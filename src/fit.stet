@@ -69,8 +69,9 @@ fn ln_prefactor_for(run: Run, curve: MasterCurve<F64>, model: Model, energy: F64
 
 const starting_energies = [10.0, 20.0, 40.0, 60.0, 80.0, 110.0, 150.0, 200.0, 280.0, 400.0, 800.0]
 
-// Returns the closest of several guesses that each put the reaction at the right temperature.
-fn first_guess(model: Model, series: Series) -> Values<F64> {
+// Returns the closest of several guesses that each put the reaction at the right temperature, or
+// none if they all overflow.
+fn first_guess(model: Model, series: Series) -> Values<F64>? {
   shape = starting_shape(model)
   curve = master_curve(model.family, shape.values(0.0, 0.0)) else panic("a start is a reaction")
   order = series.summing_order()
@@ -79,8 +80,8 @@ fn first_guess(model: Model, series: Series) -> Values<F64> {
     shape.values(energy, total / F64(series.runs.size))
   })
 
-  guesses.min_by(guess => overall_rms(residuals_of(curve, guess, series), series))
-    else panic("there are guesses")
+  usable = guesses.filter(guess => guess.of(:ln_prefactor).is_finite())
+  usable.min_by(guess => overall_rms(residuals_of(curve, guess, series), series))
 }
 
 // Returns all of a model's values, given those that it fits.
@@ -130,6 +131,7 @@ fn linearize(model: Model, fitted: [F64], series: Series) -> Linearized? {
 
 fn describe(model: Model, solution: Solution, series: Series) -> Fit {
   claim result.model == model and is_whole(result, series)
+  claim every i, estimate in result.estimates { identical(estimate.value, solution.parameters[i]) }
 
   values = values_of(model, solution.parameters)
   curve = master_curve(model.family, values) else panic("the solution was evaluated")
@@ -160,7 +162,7 @@ pub fn fit_model(model: Model, series: Series) -> Fit? {
     every estimate in fit.estimates { estimate.value.is_finite() }
   }
 
-  guess = first_guess(model, series)
+  guess = try first_guess(model, series)
   start = model.parameters().map(parameter => guess.of(parameter))
   solution = try least_squares.minimize(start, fitted => linearize(model, fitted, series))
   describe(model, solution, series)

@@ -87,6 +87,8 @@ pub data Solution { parameters: List<F64>, sums: Linearized }
 
 pub fn Solution.has_converged(self) -> Bool { @sums.is_at_minimum() }
 
+fn are_finite(numbers: [F64]) -> Bool { numbers.all(number => number.is_finite()) }
+
 const max_trials = 300
 
 // The range of the damping, as a share of the trace of J'J.
@@ -98,6 +100,10 @@ const most_damping = 1e6
 // `linearize` returns none for parameters that the model can't have. The result is the best point
 // found, even if it isn't a minimum, and is none only if `start` can't be used.
 pub fn minimize(start: [F64], linearize: fn([F64]) -> Linearized?) -> Solution? {
+  claim if result is some(solution) { are_finite(solution.parameters) }
+
+  if not are_finite(start) { return none }
+
   var best = Solution { parameters: start, sums: try linearize(start) }, damping = first_damping
   if not best.sums.sum_of_squares.is_finite() { return none }
 
@@ -116,9 +122,13 @@ pub fn minimize(start: [F64], linearize: fn([F64]) -> Linearized?) -> Solution? 
 }
 
 fn Solution.improved(self, damping: F64, linearize: fn([F64]) -> Linearized?) -> Solution? {
+  claim if result is some(better) { are_finite(better.parameters) }
+
   trace = math.sum(List.filled_by(@parameters.size, i => @sums.normal[i][i]))
   step = try @sums.step(damping * trace)
   parameters = List.filled_by(step.size, i => @parameters[i] + step[i])
+  if not are_finite(parameters) { return none }
+
   sums = try linearize(parameters)
   if sums.sum_of_squares < @sums.sum_of_squares { Solution { parameters, sums } } else { none }
 }

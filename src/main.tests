@@ -341,7 +341,18 @@ test "a guess that overflows isn't reported as a fit" with scenarios {
   with_tool(() => {
     write_file("cold", "t,T (K),q\n0,3,1\n1,1,9\n2,5,0\n")
     outcome = run_command("-b zero slow cold")
-    expect outcome.exit_code == 0
+    expect outcome.exit_code == 2
+    expect outcome.stderr == "kinfit: no model can be evaluated on these runs\n"
     expect not outcome.stdout.contains("-inf")
+  })
+}
+
+test "if only some guesses overflow, a fit starts from another" with scenarios {
+  with_tool(() => {
+    write_file("cold", "t,T (K),q\n0,2,9\n1,1,9\n2,3.5,1\n")
+    write_file("hot", "t,T (K),q\n0,5000,1\n1000,5100,1\n2000,5200,0\n3000,5300,9\n")
+    outcome = run_command("-b zero cold hot")
+    expect outcome.exit_code == 0
+    expect not outcome.stdout.contains("-inf") and not outcome.stdout.contains("can't be evaluated")
   })
 }

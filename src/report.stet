@@ -86,13 +86,23 @@ fn estimate_row(estimate: Estimate) -> List<Text> {
   ]
 }
 
+// A prefactor that a float can't hold to full precision is left as a power of e.
+fn prefactor_text(ln_prefactor: F64) -> Text {
+  prefactor = ln_prefactor.exp()
+  if F64.smallest_normal() <= prefactor <= F64.max_value() {
+    printf.format_double(prefactor, 'e', 3)
+  } else {
+    "exp({printf.format_double(ln_prefactor, 'g', 6)})"
+  }
+}
+
 fn fit_section(rank: Int, fit: Fit) -> Text {
   claim result.starts_with("{rank}. {fit.model.code}: ")
 
   var text = "{rank}. {fit.model.code}: {fit.model.title}, f(a) = {fit.model.formula}\n"
   if not warning(fit).is_empty() { text += "Don't rely on this fit: {warning(fit)}\n" }
   text += columns(["parameter", "value", "standard error"], fit.estimates.map(estimate_row), [0])
-  text += "prefactor A: {printf.format_double(fit.estimates[1].value.exp(), 'e', 3)} 1/s\n"
+  text += "prefactor A: {prefactor_text(fit.estimates[1].value)} 1/s\n"
   correlation = fit.correlation.map(value => value.to_fixed(6)) else "undetermined"
   text + "correlation of E and ln A: {correlation}\n"
 }
