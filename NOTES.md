@@ -1,7 +1,12 @@
 # Notes
 
 ## Open questions about the spec
-- **Should a ramp be found in a run that also cools?** The rule takes the span over the whole file. So no row begins a ramp if the file starts near its highest temperature, or cools afterwards to well below where it started, as in 100 to 200 to 25 °C. All rows are then used, and the holds count in the rate.
+- **Should a ramp be found in a run that also cools?** The rule takes the span over the whole file. So no row begins a ramp if the file starts near its highest temperature, or cools afterwards to well below where it started, as in 100 to 200 to 25 °C. All rows are then used, and the holds count in the rate. A ramp of 10 K/min from 60 to 300 °C that then cools to 25 °C at 50 K/min is given 1.186 K/min, and is fitted beside a plain run of 10 K/min, with exit code 0. The alternative is to take the lowest temperature from the rows before the highest.
+- **Should a run that stops before its reaction does be set aside?** Its conversion is scaled to end at 1, so nothing need show. Curves with E = 100 kJ/mol, the fastest cut off at 76%, give 156 ± 1.5 with `--baseline zero`, and exit code 0. The alternative is to set aside a run that starts or ends far from its baseline, which needs a limit.
+- **Should the linear baseline follow the temperature?** It's straight in time, so it goes on sloping through a hold, and the difference counts as heat. With a level hold of 10 minutes before the examples, E goes from 68.1 to 71.6 kJ/mol. With one after them, two of the four are set aside. A baseline that's straight in temperature would stay level, but would change the fits of runs with holds.
+- **Should a header in a comment be read?** `# Time (s),Temperature (K),Heat Flow`, as NumPy writes it, is ignored, so the default order and units are used. Curves with E = 100 kJ/mol then give 268, with exit code 0. The alternative is to read it, or to set the run aside if it disagrees with the options.
+- **Should a run whose ramp isn't straight be set aside?** A hold of 5 minutes partway up turns 10 K/min into 8.929, and one stray reading of 999 °C turns it into 9500. If rows are more than 5% of the span apart, a hold that ends between two of them counts too, and turned 20 into 19.33. Each follows the rule for the rate, and hides a repeat, so the first and the last go against rule 8. The alternative needs a limit on how far a row may be from the ramp's line.
+- **Should a number in a unit reject the run?** Only letters are read, so `Time (10^3 s)` is in seconds. But a number can also be a label, as in `Temperature 1 (°C)`.
 
 ## Rules that must always hold
 1. A run whose conversion ever decreases or goes above one never reaches a fit.
