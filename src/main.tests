@@ -229,10 +229,10 @@ const plain_rows = "0,100,0\n2,120,1\n4,140,4\n6,160,6\n8,180,2\n10,200,0\n"
 const hold_rows = "0,100,0\n1,100,0\n2,100,0\n3,100,0\n4,100,0\n5,100,0\n"
 
 // Runs the command on a plain ramp of 10 K/min, and on a second file with these rows.
-fn run_beside_plain(name: Str, rows: Str) -> CommandResult {
+fn run_beside_plain(name: Str, rows: Str, options: Str = "--baseline zero") -> CommandResult {
   write_file("plain.csv", header + plain_rows)
   write_file(name, header + rows)
-  run_command("--baseline zero plain.csv {name}")
+  run_command("{options} plain.csv {name}")
 }
 
 test "a hold before the ramp doesn't hide a repeat" with scenarios {
@@ -354,5 +354,39 @@ test "if only some guesses overflow, a fit starts from another" with scenarios {
     outcome = run_command("-b zero cold hot")
     expect outcome.exit_code == 0
     expect not outcome.stdout.contains("-inf") and not outcome.stdout.contains("can't be evaluated")
+  })
+}
+
+// What's printed if one of two files is set aside.
+fn set_aside(name: Str, reason: Str) -> CommandResult {
+  refused(["{name} is set aside: {reason}", "a fit needs two heating rates or more, and has 1"])
+}
+
+// What's printed if a file is accepted, and has the plain ramp's rate.
+fn repeats_plain(name: Str) -> CommandResult {
+  refused(["the heating rate 10 K/min is repeated, in plain.csv and {name}"])
+}
+
+const cut_off = "the curve is off its baseline, so the peak may be cut off"
+
+test "a run that's off its baseline at both ends is set aside by its first row" with scenarios {
+  with_tool(() => {
+    rows = "0,100,1.1\n2,120,4\n4,140,12\n6,160,20\n8,180,14\n10,200,6\n"
+    expect run_beside_plain("late.csv", rows) == set_aside("late.csv", "line 2: {cut_off}")
+  })
+}
+
+test "a run may start and end just 5% of its peak off its baseline" with scenarios {
+  with_tool(() => {
+    rows = "0,100,-1\n2,120,-4\n4,140,-12\n6,160,-20\n8,180,-8\n10,200,-1\n"
+    expect run_beside_plain("edge.csv", rows) == repeats_plain("edge.csv")
+  })
+}
+
+test "a --noise above 5% is how far off its baseline a run may start or end" with scenarios {
+  with_tool(() => {
+    rows = "0,100,2\n2,120,4\n4,140,12\n6,160,20\n8,180,14\n10,200,3\n"
+    expect run_beside_plain("early.csv", rows, "--baseline zero --noise 10")
+      == set_aside("early.csv", "line 7: {cut_off}")
   })
 }
