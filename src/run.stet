@@ -106,6 +106,18 @@ spec fn is_point_of(point: Point, sample: Sample) -> Bool {
     and identical(point.kelvin, sample.kelvin)
 }
 
+// Some row is so far from this level that both ends are within 5% of that distance, or within the
+// noise if that's larger, give or take rounding.
+spec fn has_ends_near(level: F64, samples: [Sample], noise: Noise) -> Bool {
+  start = samples[0].heat_flow
+  end = samples[samples.size - 1].heat_flow
+  rounding = 8.0 * F64.epsilon() * max(start.abs(), end.abs())
+  any peak in samples {
+    limit = (max(5.0, noise) / 100.0 + 1e-9) * (peak.heat_flow - level).abs() + rounding
+    (start - level).abs() <= limit and (end - level).abs() <= limit
+  }
+}
+
 pub fn Run.new(name: Str, samples: [Sample], baseline: Baseline, noise: Noise = 0.0) -> Run {
   claim if succeeds { result.name == name and result.points.size == samples.size }
   claim if succeeds {
@@ -118,6 +130,10 @@ pub fn Run.new(name: Str, samples: [Sample], baseline: Baseline, noise: Noise = 
       identical(point.conversion, integrate.conversions(samples, baseline, noise)[i])
     }
   }
+
+  // A run starts and ends on its baseline. A linear one is drawn through both ends.
+  claim if succeeds and baseline is :zero { has_ends_near(0.0, samples, noise) }
+  claim if succeeds and baseline is :flat { has_ends_near(samples[0].heat_flow, samples, noise) }
 
   check_samples(samples)
 

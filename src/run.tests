@@ -4,8 +4,8 @@ const peak = [0.0, 2.0, 4.0, 2.0, 0.0]
 
 fn accept(samples: [Sample]) -> Run { Run("a.csv", samples, :zero) }
 
-fn reason(samples: [Sample]) -> Text {
-  _ = accept(samples) catch rejection { return rejection.message() }
+fn reason(samples: [Sample], baseline: Baseline = :zero, noise: Noise = 0.0) -> Text {
+  _ = Run("a.csv", samples, baseline, noise) catch rejection { return rejection.message() }
   "accepted"
 }
 
@@ -38,6 +38,51 @@ test "impossible rows are rejected" {
   expect accept(ramp(peak)
     .map(row => Sample { ..row, seconds: 1.0 })) fails Rejection.no_time_passes
 }
+
+// In percent of the peak's height. With so few values, an end is often just on its limit.
+type Offset = Int where -12 <= it <= 12
+type WholeNoise = Int where 0 <= it <= 12
+
+// In millionths of the heat flow's unit, so that the file's numbers are decimals.
+type OnePercent = Int where -100_000 <= it <= 100_000 and it != 0
+type FlatLevel = Int where -1_000_000_000_000 <= it <= 1_000_000_000_000
+
+// Returns what becomes of a peak with these ends, on a flat baseline if there's a level.
+fn reason_for_ends(start: Int, end: Int, percent: Int, level: Int?, noise: Int) -> Text {
+  heights = [start, 60, 100, 60, end].map(height => height * percent)
+  samples = ramp(heights.map(height => F64((level else 0) + height) / 1e6))
+  reason(samples, if level is none { :zero } else { :flat }, F64(noise))
+}
+
+const cut_off = "the curve is off its baseline, so the peak may be cut off"
+
+test "a run is set aside just when an end is too far off its baseline, on either side" (
+  offsets: (Offset, Offset),
+  percent: OnePercent,
+  level: FlatLevel?,
+  noise: WholeNoise,
+) {
+  (start, end) = (if level is none { offsets.0 } else { 0 }, offsets.1)
+  expected = if start.abs() > max(5, noise) {
+    "line 1: {cut_off}"
+  } else if end.abs() > max(5, noise) {
+    "line 5: {cut_off}"
+  } else {
+    "accepted"
+  }
+
+  expect reason_for_ends(start, end, percent, level, noise) == expected
+}
+
+test "an end that's just on its limit is within it, at any scale and level" {
+  (end, noise) = each((5, 0), (-5, 1), (7, 7), (-11, 11))
+  level: Int? = each(none, -250_900, 987_654_321_012)
+  for percent in 1..100_000 by 97 {
+    expect reason_for_ends(0, end, percent, level, noise) == "accepted"
+  }
+}
+
+expect reason(ramp([0.0, 1.0, 0.050001])) == "line 3: {cut_off}"
 
 type Height = Int where -2 <= it <= 9
 
