@@ -10,6 +10,11 @@ pub type Baseline =
 // How far the heat flow strays from the baseline with no reaction, as a percentage of the peak.
 pub type Noise = F64 where 0.0 <= it < 100.0, "has to be at least 0 and below 100"
 
+// Returns how far rounding can move a heat flow that's about as large as those at the run's ends.
+fn heat_flow_rounding(samples: [Sample]) -> F64 {
+  8.0 * F64.epsilon() * max(samples[0].heat_flow.abs(), samples[samples.size - 1].heat_flow.abs())
+}
+
 // Returns the heat flow less a baseline that goes from the first row's level to the last one's.
 // `shares` says how far it has got at each row.
 fn above_ramp(samples: [Sample], shares: [F64]) -> List<F64> {
@@ -17,7 +22,7 @@ fn above_ramp(samples: [Sample], shares: [F64]) -> List<F64> {
   end = samples[samples.size - 1].heat_flow
 
   // A row that's on the baseline must not end up below it through this arithmetic's rounding.
-  rounding = 8.0 * F64.epsilon() * max(start.abs(), end.abs())
+  rounding = heat_flow_rounding(samples)
   List.filled_by(samples.size, i => {
     height = samples[i].heat_flow - (start + (end - start) * shares[i])
     if height.abs() <= rounding { 0.0 } else { height }
@@ -35,6 +40,36 @@ fn above_baseline(samples: [Sample], baseline: Baseline) -> List<F64> {
     :zero => samples.map(sample => sample.heat_flow)
     :flat => samples.map(sample => sample.heat_flow - samples[0].heat_flow)
     :linear => above_ramp(samples, shares_of_time(samples))
+  }
+}
+
+// Some row is so far from this level that both ends are within 5% of that distance, or within the
+// noise if that's larger, give or take rounding.
+pub spec fn has_ends_near(level: F64, samples: [Sample], noise: Noise) -> Bool {
+  start = samples[0].heat_flow
+  end = samples[samples.size - 1].heat_flow
+  rounding = 8.0 * F64.epsilon() * max(start.abs(), end.abs())
+  any peak in samples {
+    limit = (max(5.0, noise) / 100.0 + 1e-9) * (peak.heat_flow - level).abs() + rounding
+    (start - level).abs() <= limit and (end - level).abs() <= limit
+  }
+}
+
+// A run's ends may be this far off its baseline, as a percentage of the peak, even with no noise.
+const end_percent = 5.0
+
+// The conversion is scaled to go from 0 to 1, so only the heat flow shows that a peak is cut off.
+pub fn check_ends(samples: [Sample], baseline: Baseline, noise: Noise) {
+  claim if succeeds and baseline is :zero { has_ends_near(0.0, samples, noise) }
+  claim if succeeds and baseline is :flat { has_ends_near(samples[0].heat_flow, samples, noise) }
+
+  heights = above_baseline(samples, baseline)
+  peak = heights.max_by(height => height.abs()) else panic("a run has rows")
+
+  // The billionth is for the rounding of the limit, and the last term for that of the baseline.
+  limit = (max(end_percent, noise) / 100.0 + 1e-9) * peak.abs() + heat_flow_rounding(samples)
+  for i in [0, samples.size - 1] {
+    if stands_out(heights[i], limit) { fail Rejection.off_baseline(samples[i].line) }
   }
 }
 

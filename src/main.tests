@@ -173,7 +173,7 @@ test "the chosen baseline is the one that's subtracted" with scenarios {
 
 test "it isn't a success if no model can be evaluated" with scenarios {
   with_tool(() => {
-    write_file("frozen", "t (s),T (K),q\n0,1e-300,1\n60,1e-300,0\n60,2,1\n")
+    write_file("frozen", "t (s),T (K),q\n0,1e-300,0\n0,1e-300,1\n60,1e-300,0\n60,2,0\n")
     outcome = run_command("-b zero slow frozen")
     expect outcome.exit_code == 2
     expect outcome.stderr == "kinfit: no model can be evaluated on these runs\n"
@@ -339,7 +339,7 @@ test "a unit that's joined to the temperature's name still counts" with scenario
 
 test "a guess that overflows isn't reported as a fit" with scenarios {
   with_tool(() => {
-    write_file("cold", "t,T (K),q\n0,3,1\n1,1,9\n2,5,0\n")
+    write_file("cold", "t,T (K),q\n0,3,0\n0,3,1\n1,1,9\n2,5,0\n")
     outcome = run_command("-b zero slow cold")
     expect outcome.exit_code == 2
     expect outcome.stderr == "kinfit: no model can be evaluated on these runs\n"
@@ -349,8 +349,9 @@ test "a guess that overflows isn't reported as a fit" with scenarios {
 
 test "if only some guesses overflow, a fit starts from another" with scenarios {
   with_tool(() => {
-    write_file("cold", "t,T (K),q\n0,2,9\n1,1,9\n2,3.5,1\n")
-    write_file("hot", "t,T (K),q\n0,5000,1\n1000,5100,1\n2000,5200,0\n3000,5300,9\n")
+    write_file("cold", "t,T (K),q\n0,4,0\n1,2,9\n2,1.5,9\n3,5,0\n")
+    level_rows = "0,5000,0\n1000,5100,0\n2000,5200,0\n3000,5300,0\n"
+    write_file("hot", "t,T (K),q\n{level_rows}4000,5400,1\n5000,5500,1\n6000,5600,0\n")
     outcome = run_command("-b zero cold hot")
     expect outcome.exit_code == 0
     expect not outcome.stdout.contains("-inf") and not outcome.stdout.contains("can't be evaluated")

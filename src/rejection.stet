@@ -19,6 +19,7 @@ pub type Rejection =
   | no_peak
   | conversion_decreases(line: Int, amount: F64)
   | conversion_above_one(line: Int, amount: F64)
+  | off_baseline(line: Int)
 
 fn rounded(number: F64) -> Text { printf.format_double(number, 'g', 3) }
 
@@ -43,6 +44,7 @@ pub fn Rejection.message(self) -> Text {
       "line {line}: the conversion decreases, by {rounded(amount)}"
     :conversion_above_one(line, amount) =>
       "line {line}: the conversion goes above one, by {rounded(amount)}"
+    :off_baseline(line) => "line {line}: the curve is off its baseline, so the peak may be cut off"
   }
 }
 

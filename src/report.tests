@@ -78,7 +78,8 @@ test "the whole report" {
 }
 
 test "by default, residuals are shown at each tenth of the conversion" {
-  expect tenths(Run("a", ramp(List.filled(21, 1.0)), :zero)) == [2, 4, 6, 8, 10, 12, 14, 16, 18]
+  even_steps = ramp(List.filled_by(21, i => F64(i % 2)))
+  expect tenths(Run("a", even_steps, :zero)) == [2, 4, 6, 8, 10, 12, 14, 16, 18]
   expect tenths(two_runs().runs[0]) == [1, 2]
 }
 

@@ -1,7 +1,7 @@
 // A run that can be trusted. Only this module can make one, and a fit takes nothing else.
 import math
 import ./export { Sample }
-import ./integrate { Baseline, Noise }
+import ./integrate { Baseline, Noise, has_ends_near }
 import ./rejection { Rejection }
 
 pub data Point { line: Int, seconds: F64, kelvin: F64, conversion: F64 }
@@ -106,18 +106,6 @@ spec fn is_point_of(point: Point, sample: Sample) -> Bool {
     and identical(point.kelvin, sample.kelvin)
 }
 
-// Some row is so far from this level that both ends are within 5% of that distance, or within the
-// noise if that's larger, give or take rounding.
-spec fn has_ends_near(level: F64, samples: [Sample], noise: Noise) -> Bool {
-  start = samples[0].heat_flow
-  end = samples[samples.size - 1].heat_flow
-  rounding = 8.0 * F64.epsilon() * max(start.abs(), end.abs())
-  any peak in samples {
-    limit = (max(5.0, noise) / 100.0 + 1e-9) * (peak.heat_flow - level).abs() + rounding
-    (start - level).abs() <= limit and (end - level).abs() <= limit
-  }
-}
-
 pub fn Run.new(name: Str, samples: [Sample], baseline: Baseline, noise: Noise = 0.0) -> Run {
   claim if succeeds { result.name == name and result.points.size == samples.size }
   claim if succeeds {
@@ -152,5 +140,6 @@ pub fn Run.new(name: Str, samples: [Sample], baseline: Baseline, noise: Noise = 
   })
 
   check_conversion(points)
+  integrate.check_ends(samples, baseline, noise)
   Run { name, rate, overall_slope, points }
 }

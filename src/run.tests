@@ -1,4 +1,4 @@
-import ./synthetic { Method, RampRate, ramp }
+import ./synthetic { Method, RampRate, plateau, ramp }
 
 const peak = [0.0, 2.0, 4.0, 2.0, 0.0]
 
@@ -87,9 +87,15 @@ expect reason(ramp([0.0, 1.0, 0.050001])) == "line 3: {cut_off}"
 type Height = Int where -2 <= it <= 9
 
 // With evenly spaced rows, the conversion never turns back if no step's heat opposes another's.
-test "a run is accepted just when all of its heat has one sign" (heights: List<Height>) {
+test "a run that covers its peak is accepted just when its heat has one sign" (
+  drawn: List<Height>,
+) {
+  heights = each(drawn, [0] + drawn + [0])
   steps = List.filled_by(max(heights.size - 1, 0), i => heights[i] + heights[i + 1])
-  is_sound = heights.size >= 3 and steps.any(step => step > 0) != steps.any(step => step < 0)
+  is_sound = heights.size >= 3
+    and steps.any(step => step > 0) != steps.any(step => step < 0)
+    and heights[0] == 0  // Any other height is over 5% of the greatest.
+    and heights[heights.size - 1] == 0
   is_accepted = (accept(ramp(heights.map(height => F64(height)))).rate > 0.0) catch _ { false }
   expect is_accepted == is_sound
 }
@@ -173,7 +179,7 @@ fn as_exported(rows: [Reading]) -> List<Sample> {
     line: i + 1,
     seconds: F64(rows[i].seconds),
     kelvin: F64(rows[i].hundredths) / 100.0 + 273.15,
-    heat_flow: 1.0,
+    heat_flow: plateau(i, rows.size),
   })
 }
 

@@ -13,6 +13,11 @@ pub fn ramp(heat_flows: [F64], rate: F64 = 10.0) -> List<Sample> {
   })
 }
 
+// Returns the heat flow at this row of a flat-topped peak, which only the ends are outside.
+pub fn plateau(row: Int, rows: Int) -> F64 {
+  if 0 < row < rows - 1 { 1.0 } else { 0.0 }
+}
+
 // In tenths of a kelvin a minute.
 pub type RampRate = Int where 1 <= it <= 2000
 pub type RampRows = Int where 3 <= it <= 200
@@ -45,7 +50,7 @@ pub fn Method.samples(self, rate: F64) -> List<Sample> {
 
   if @cools { rows.push((now + 600.0, 300.0)) }
   List.filled_by(rows.size, i => {
-    Sample { line: i + 1, seconds: rows[i].0, kelvin: rows[i].1, heat_flow: 1.0 }
+    Sample { line: i + 1, seconds: rows[i].0, kelvin: rows[i].1, heat_flow: plateau(i, rows.size) }
   })
 }
 
