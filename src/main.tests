@@ -391,3 +391,18 @@ test "a --noise above 5% is how far off its baseline a run may start or end" wit
       == set_aside("early.csv", "line 7: {cut_off}")
   })
 }
+
+test "level holds under a linear baseline don't spoil a run" with scenarios {
+  with_tool(() => {
+    rows =
+      "0,100,1\n2,100,1\n4,100,1\n6.5,125,2\n9,150,9\n11.5,175,6\n14,200,5\n16,200,5\n20,200,5\n"
+    expect run_beside_plain("held.csv", rows, "--baseline linear") == repeats_plain("held.csv")
+  })
+}
+
+test "a run that cools more than halfway back can't have a linear baseline" with scenarios {
+  with_tool(() => {
+    expect run_beside_plain("cooled.csv", plain_rows + "11,170,0\n12,149,0\n", "--baseline linear")
+      == set_aside("cooled.csv", "it ends too cool for a linear baseline")
+  })
+}

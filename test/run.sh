@@ -21,9 +21,27 @@ expect_text() {
   grep -qF -- "$2" "$1" || { echo "expected '$2' in $1, but got: $(cat "$1")"; exit 1; }
 }
 
+expect_true_energy() {
+  awk '/^E \(kJ/ { energy = $3; exit } END { exit !(energy > 67.8 && energy < 68.2) }' out \
+    || { echo "expected E = 68, but got: $(grep -m 1 '^E (kJ' out)"; exit 1; }
+}
+
 expect_exit 0 --baseline linear --noise 1 resin-*.csv
 expect_text out '1. Cnm: autocatalytic'
-awk '/^E \(kJ/ { energy = $3; exit } END { exit !(energy > 67.8 && energy < 68.2) }' out
+expect_true_energy
+
+# A level hold of 10 minutes, before or after each ramp, leaves E where it was.
+for rate in 2 5 10 20; do
+  awk -F, 'NR == 2 { for (i = -10; i < 0; i++) print i "," $2 "," $3 } { print }' \
+    resin-$rate.csv > before-$rate.csv
+  awk -F, '{ print; t = $1; rest = $2 "," $3 } END { for (i = 1; i <= 10; i++) print t + i "," rest }' \
+    resin-$rate.csv > after-$rate.csv
+done
+
+for hold in before after; do
+  expect_exit 0 --baseline linear --noise 1 $hold-*.csv
+  expect_true_energy
+done
 
 expect_exit 2 --baseline linear resin-*.csv
 expect_text err 'resin-5.csv is set aside: line 6: the conversion decreases'
