@@ -204,3 +204,68 @@ test "a row outside the ramp that overflows still rejects its run" {
   samples[3] = Sample { ..samples[3], seconds: 1e308, kelvin: samples[2].kelvin }
   expect accept(samples) fails Rejection.too_large
 }
+
+// Each row has a temperature, in steps above the lowest, and a height above a baseline that changes
+// by `drift` at each step.
+fn on_sloping_baseline(
+  rows: [(Int, Int)],
+  lowest: Hundredths,
+  step: RampStep,
+  level: FlatLevel,
+  drift: FlatLevel,
+) -> List<Sample> {
+  List.filled_by(rows.size, i => {
+    (steps, height) = rows[i]
+    Sample {
+      line: i + 1,
+      seconds: 60.0 * F64(i),
+      kelvin: F64(lowest + steps * step) / 100.0 + 273.15,
+      heat_flow: F64(level + steps * drift + height * 1_000_000) / 1e6,
+    }
+  })
+}
+
+// In hundredths of a degree.
+type RampStep = Int where 20 <= it <= 5000
+type HoldRows = Int where 0 <= it <= 60
+
+// The ramp has rows on the baseline too, which the rounding of a temperature mustn't move off it.
+test "under a linear baseline, only the peak adds heat, however long the holds" (
+  holds: (HoldRows, HoldRows),
+  lowest: Hundredths,
+  step: RampStep,
+  level: FlatLevel,
+  drift: FlatLevel,
+) {
+  heights = [0, 0, 0, 0, 2, 4, 2, 0, 0, 0, 0]
+  heating = List.filled_by(heights.size, i => (i, heights[i]))
+  rows = List.filled(holds.0, (0, 0)) + heating + List.filled(holds.1, (10, 0))
+  run = Run("a.csv", on_sloping_baseline(rows, lowest, step, level, drift), :linear)
+  conversions = run.points.map(point => point.conversion)
+  expect conversions[..holds.0 + 4].all(conversion => conversion == 0.0)
+  expect conversions[holds.0 + 7..].all(conversion => conversion == 1.0)
+  for i, share in [0.125, 0.5, 0.875] { expect conversions[holds.0 + 4 + i].is_near(share, 1e-6) }
+}
+
+test "a linear baseline needs a last row that's hotter than the first by half the span" (
+  lowest: Hundredths,
+  step: RampStep,
+  drift: FlatLevel,
+) {
+  for first in 0..4 {
+    for last in 0..=20 {
+      rows = [(first, 0), (0, 0), (10, 4), (20, 0), (last, 0)]
+      expected = if last - first >= 10 { "accepted" } else { too_cool }
+      expect reason(on_sloping_baseline(rows, lowest, step, 0, drift), :linear) == expected
+    }
+  }
+}
+
+const too_cool = "it ends too cool for a linear baseline"
+
+test "ending too cool comes after the reasons about the rate, and before those about heat" {
+  expect reason(ramp(peak, rate: -5.0), :linear) == "its heating rate, -5 K/min, isn't positive"
+
+  rows = [(0, 0), (10, each(0, -1)), (20, each(0, 4)), (0, 0)]
+  expect reason(on_sloping_baseline(rows, 0, 100, 0, 0), :linear) == too_cool
+}
