@@ -1,11 +1,11 @@
 // Subtracts a baseline from the heat flow, and integrates what's left to conversion.
-import ./export { Sample }
+import ./export { Sample, kelvin_range, rounding_kelvins }
 import ./rejection { Rejection }
 
 pub type Baseline =
   | zero    // the export has had its baseline subtracted
   | flat    // level with the first row
-  | linear  // a straight line from the first row to the last
+  | linear  // straight in temperature, through the first and last rows
 
 // How far the heat flow strays from the baseline with no reaction, as a percentage of the peak.
 pub type Noise = F64 where 0.0 <= it < 100.0, "has to be at least 0 and below 100"
@@ -15,31 +15,29 @@ fn heat_flow_rounding(samples: [Sample]) -> F64 {
   8.0 * F64.epsilon() * max(samples[0].heat_flow.abs(), samples[samples.size - 1].heat_flow.abs())
 }
 
-// Returns the heat flow less a baseline that goes from the first row's level to the last one's.
-// `shares` says how far it has got at each row.
-fn above_ramp(samples: [Sample], shares: [F64]) -> List<F64> {
-  start = samples[0].heat_flow
-  end = samples[samples.size - 1].heat_flow
+// Returns the heat flow less a baseline that's straight in temperature, and so is level in a hold.
+fn above_line(samples: [Sample]) -> List<F64> {
+  start = samples[0]
+  end = samples[samples.size - 1]
+  rise = end.kelvin - start.kelvin
+  (lowest, highest) = kelvin_range(samples)
+  if rise < (highest - lowest) / 2.0 - rounding_kelvins { fail Rejection.ends_too_cool }
 
-  // A row that's on the baseline must not end up below it through this arithmetic's rounding.
-  rounding = heat_flow_rounding(samples)
-  List.filled_by(samples.size, i => {
-    height = samples[i].heat_flow - (start + (end - start) * shares[i])
+  // A row that's on the baseline must not end up below it through rounding, whether that's of this
+  // arithmetic or of its temperature.
+  drift = end.heat_flow - start.heat_flow
+  rounding = heat_flow_rounding(samples) + drift.abs() * (rounding_kelvins / rise)
+  samples.map(sample => {
+    height = sample.heat_flow - (start.heat_flow + drift * ((sample.kelvin - start.kelvin) / rise))
     if height.abs() <= rounding { 0.0 } else { height }
   })
-}
-
-fn shares_of_time(samples: [Sample]) -> List<F64> {
-  start = samples[0].seconds
-  duration = samples[samples.size - 1].seconds - start
-  samples.map(sample => (sample.seconds - start) / duration)
 }
 
 fn above_baseline(samples: [Sample], baseline: Baseline) -> List<F64> {
   match baseline {
     :zero => samples.map(sample => sample.heat_flow)
     :flat => samples.map(sample => sample.heat_flow - samples[0].heat_flow)
-    :linear => above_ramp(samples, shares_of_time(samples))
+    :linear => above_line(samples)
   }
 }
 

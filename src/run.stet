@@ -1,6 +1,6 @@
 // A run that can be trusted. Only this module can make one, and a fit takes nothing else.
 import math
-import ./export { Sample }
+import ./export { Sample, kelvin_range, rounding_kelvins }
 import ./integrate { Baseline, Noise, has_ends_near }
 import ./rejection { Rejection }
 
@@ -63,19 +63,16 @@ const least_span = 1.0
 // A ramp's ends are within this share of the span from the lowest and the highest temperature.
 const end_share = 0.05
 
-// Converting to kelvins rounds a temperature. That mustn't put a row that's on a limit outside it.
-const rounding_kelvins = 1e-9
-
 // Returns the slope of the ramp without its holds, or of all the rows if there's no ramp.
 fn heating_rate(samples: [Sample]) -> F64 {
-  kelvins = samples.map(sample => sample.kelvin)
-  (some(lowest), some(highest)) = (kelvins.min(), kelvins.max()) else panic("a run has rows")
+  (lowest, highest) = kelvin_range(samples)
   span = highest - lowest
   if span < least_span - rounding_kelvins { return 0.0 }
 
   margin = end_share * span + rounding_kelvins
-  last = kelvins.find_where(kelvin => highest - kelvin <= margin) else panic("a row is the highest")
-  beginning = kelvins[..last].find_last_where(kelvin => kelvin - lowest <= margin)
+  last =
+    samples.find_where(row => highest - row.kelvin <= margin) else panic("a row is the highest")
+  beginning = samples[..last].find_last_where(row => row.kelvin - lowest <= margin)
   if beginning is some(first) and samples[first].seconds < samples[last].seconds {
     slope(samples[first..last + 1])
   } else {
