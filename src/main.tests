@@ -406,3 +406,13 @@ test "a run that cools more than halfway back can't have a linear baseline" with
       == set_aside("cooled.csv", "it ends too cool for a linear baseline")
   })
 }
+
+test "a header in a comment gives the order and the units" with scenarios {
+  with_tool(() => {
+    comments = "# Resin, batch 7\n# Temperature (K),Time (s),Heat Flow\n# sealed pan\n"
+    rows = "373.15,0,0\n393.15,120,1\n413.15,240,4\n433.15,360,6\n453.15,480,2\n473.15,600,0\n"
+    write_file("plain.csv", header + plain_rows)
+    write_file("noted.csv", comments + rows)
+    expect run_command("--baseline zero plain.csv noted.csv") == repeats_plain("noted.csv")
+  })
+}
