@@ -113,3 +113,43 @@ test "a first row with a number in it is never a header" {
   expect read_rows("time,temp,q,0\n1,30,0,0") fails Rejection.not_a_number(1, 1, "time")
   expect read_rows(",20,\n1,30,0") fails Rejection.missing_field(1, 1)
 }
+
+// The first six name all three quantities, though only three of those would do as a header.
+table Comment  | text: Str                                    | names_all: Bool {
+  plain        | "Time (s),Temperature (K),Heat Flow"         | true
+  reordered    | "DSC\tT/K\tt/min"                            | true
+  spaced       | "t q T"                                      | true
+  unknown_unit | "Time (h),Temp,q"                            | true
+  with_number  | "time,temp,dsc,7"                            | true
+  prose        | "The heat flow against time and temperature" | true
+  no_time      | "Temperature (K),Heat Flow"                  | false
+  no_kelvins   | "Time (s),ΔT,DSC"                            | false
+  no_heat_flow | "Time (s),Temperature (K),Heat"              | false
+  numbers      | "1,2,3"                                      | false
+}
+
+fn outcome(lines: [Text], assumed: Units) -> Text {
+  "{parse(lines.join("\n"), assumed)}" catch rejection { rejection.message() }
+}
+
+test "only the last comment that names every quantity counts, and only for want of a header" (
+  before: List<Comment?>,
+  after: List<Comment>,
+  assumed: Units,
+) {
+  between = each(",", "\t", " ")
+  has_header = each(false, true)
+  first_row = (if has_header { ["T", "t", "q"] } else { ["4", "5", "6"] }).join(between)
+  last_row = ["1", "2", "3"].join(between)
+
+  // The same file twice. The second has blank lines for comments, but for the one that counts.
+  var written = before.map(comment => comment.map(it => "# {it.text}") else "")
+  var meant: List<Text> = List.filled(before.size, "")
+  if not has_header and before.find_last_where(it => it?.names_all else false) is some(at) {
+    meant[at] = written[at].replace("#", "")
+  }
+
+  written += [first_row] + after.map(comment => "# {comment.text}") + [last_row]
+  meant += [first_row] + after.map(_ => Text("")) + [last_row]
+  expect outcome(written, assumed) == outcome(meant, assumed)
+}
