@@ -2,7 +2,6 @@
 
 ## Open questions about the spec
 - **Should a ramp be found in a run that also cools?** The rule takes the span over the whole file. So no row begins a ramp if the file starts near its highest temperature, or cools afterwards to well below where it started, as in 100 to 200 to 25 °C. All rows are then used, and the holds count in the rate. A ramp of 10 K/min from 60 to 300 °C that then cools to 25 °C at 50 K/min is given 1.186 K/min, and is fitted beside a plain run of 10 K/min, with exit code 0. The alternative is to take the lowest temperature from the rows before the highest.
-- **Should a header in a comment be read?** `# Time (s),Temperature (K),Heat Flow`, as NumPy writes it, is ignored, so the default order and units are used. Curves with E = 100 kJ/mol then give 268, with exit code 0. The alternative is to read it, or to set the run aside if it disagrees with the options.
 - **Should a run whose ramp isn't straight be set aside?** A hold of 5 minutes partway up turns 10 K/min into 8.929, and one stray reading of 999 °C turns it into 9500. If rows are more than 5% of the span apart, a hold that ends between two of them counts too, and turned 20 into 19.33. Each follows the rule for the rate, and hides a repeat, so the first and the last go against rule 8. The alternative needs a limit on how far a row may be from the ramp's line.
 - **Should a number in a unit reject the run?** Only letters are read, so `Time (10^3 s)` is in seconds. But a number can also be a label, as in `Temperature 1 (°C)`.
 
@@ -28,6 +27,7 @@
 - Only a run's first fault is reported. Ending too cool for a linear baseline comes after the reasons about the rate, and before those about heat and conversion. Being off its baseline comes last, and names the first row if both ends are off. A run that's set aside is named both on standard error and in the report.
 - Every row has as many fields as the header, or three if there's none. A column that isn't used has to be numeric too.
 - A first row with no number in it is a header. It has to name each quantity once: `time` or `t`; `temp…` or `T`; and `heat flow`, `DSC`, `HF` or `q`.
+- A comment names a quantity by those same words, so one in prose that has all three can set aside a file with no header. A file with no rows has no comment read.
 - The last word of the time or temperature column's name is its unit, which overrides the option. An unknown unit rejects the run. Letters that are joined to `temp` or `temperature` are such a word too, as in `TempK`. `température`, `temperatur` and `temperatura` are whole names.
 - A header's words may be in any alphabet, so `µs` and `秒` are unknown units, and `ΔT` isn't `T`. `℃` is `°C`.
 - A file is UTF-8 or Latin-1, with decimal points. A decimal comma is non-numeric.

@@ -51,6 +51,13 @@ fn names_heat_flow(words: [Text]) -> Bool {
     or words.any(word => word.lower_ascii() is "dsc" | "hf" | "q")
 }
 
+pub fn names_every_quantity(text: Str) -> Bool {
+  words = words_of(text)
+  words.any(word => means_time(word))
+    and words.any(word => means_temperature(word))
+    and names_heat_flow(words)
+}
+
 // Each comes before those that it begins with.
 const temperature_names = ["temperature", "température", "temperatura", "temperatur", "temp"]
 

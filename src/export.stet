@@ -15,7 +15,7 @@ pub fn kelvin_range(samples: [Sample]) -> (F64, F64) {
   (lowest, highest)
 }
 
-// A line that is neither blank nor a comment.
+// A line that is neither blank nor a comment, or a header that was written as a comment.
 data Row { line: Int, text: Str }
 
 // A line of tabs isn't blank, since it's a row whose fields are all missing. A comment needs the
@@ -175,6 +175,43 @@ spec fn is_header(first: Row) -> Bool {
   every field in fields_of(first, first) { field.to_float() is none }
 }
 
+fn has_no_number(row: Row) -> Bool {
+  claim result == is_header(row)
+
+  separator_of(row.text).fields(row.text).all(field => field.to_float() is none)
+}
+
+// Returns the rows. If they have no header, they're led by the last comment before them that names
+// every quantity, without its #.
+fn table_of(lines: [Str]) -> List<Row> {
+  spec written = rows_of(lines)
+  spec has_header_in_comment = written.size > 0
+    and not is_header(written[0])
+    and any i in 0..written[0].line - 1 { columns.names_every_quantity(lines[i]) }
+
+  claim if not has_header_in_comment { result == written }
+  claim if has_header_in_comment {
+    result.size == written.size + 1
+      and result[1..] == written
+      and 1 <= result[0].line < written[0].line
+      and result[0].text == lines[result[0].line - 1].trim_prefix("#")
+      and columns.names_every_quantity(lines[result[0].line - 1])
+      and every i in result[0].line..written[0].line - 1 {
+        not columns.names_every_quantity(lines[i])
+      }
+  }
+
+  var rows = rows_of(lines)
+  if rows.is_empty() or has_no_number(rows[0]) { return rows }
+
+  preamble = lines[..rows[0].line - 1]
+  if preamble.find_last_where(text => columns.names_every_quantity(text)) is some(index) {
+    rows.insert(0, Row { line: index + 1, text: lines[index].trim_prefix("#") })
+  }
+
+  rows
+}
+
 spec fn layout_of(first: Row, assumed: Units) -> Columns fails Rejection {
   if is_header(first) {
     columns.from_header(fields_of(first, first), first.line, assumed)
@@ -186,7 +223,7 @@ spec fn layout_of(first: Row, assumed: Units) -> Columns fails Rejection {
 // The first row is a header if it has no number in it. It then has to name the columns, so a
 // spoiled row can't pass for one.
 pub fn parse(text: Str, assumed: Units) -> List<Sample> {
-  spec all_rows = rows_of(text.lines())
+  spec all_rows = table_of(text.lines())
   spec data_rows = if all_rows.size > 0 and is_header(all_rows[0]) {
     all_rows[1..]
   } else {
@@ -206,13 +243,12 @@ pub fn parse(text: Str, assumed: Units) -> List<Sample> {
     names_first_bad_row(reason, data_rows, separator_of(all_rows[0].text), layout)
   }
 
-  rows = rows_of(text.lines())
+  rows = table_of(text.lines())
   first = rows.first() else return []
   separator = separator_of(first.text)
-  names = separator.fields(first.text)
-  has_header = names.all(name => name.to_float() is none)
+  has_header = has_no_number(first)
   layout = if has_header {
-    columns.from_header(names, first.line, assumed)
+    columns.from_header(separator.fields(first.text), first.line, assumed)
   } else {
     columns.without_header(assumed)
   }
