@@ -416,3 +416,10 @@ test "a header in a comment gives the order and the units" with scenarios {
     expect run_command("--baseline zero plain.csv noted.csv") == repeats_plain("noted.csv")
   })
 }
+
+test "a run that cools to well below its start isn't fitted at its overall slope" with scenarios {
+  with_tool(() => {
+    expect run_beside_plain("chilled.csv", plain_rows + "11,150,0\n12,80,0\n")
+      == set_aside("chilled.csv", "no heating ramp was found, perhaps because it cools")
+  })
+}
