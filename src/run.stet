@@ -103,6 +103,20 @@ spec fn is_point_of(point: Point, sample: Sample) -> Bool {
     and identical(point.kelvin, sample.kelvin)
 }
 
+// Time passes from the first of these rows to the last. They're within 5% of the span from the
+// lowest and the highest temperature, give or take rounding, and no row between them is.
+spec fn is_ramp(samples: [Sample], first: Int, last: Int) -> Bool {
+  (lowest, highest) = kelvin_range(samples)
+  margin = 0.05 * (highest - lowest) + 1e-9
+  0 <= first < last < samples.size
+    and samples[first].seconds < samples[last].seconds
+    and samples[first].kelvin - lowest <= margin
+    and highest - samples[last].kelvin <= margin
+    and every i in first + 1..last {
+      not (samples[i].kelvin - lowest <= margin or highest - samples[i].kelvin <= margin)
+    }
+}
+
 pub fn Run.new(name: Str, samples: [Sample], baseline: Baseline, noise: Noise = 0.0) -> Run {
   claim if succeeds { result.name == name and result.points.size == samples.size }
   claim if succeeds {
@@ -113,6 +127,15 @@ pub fn Run.new(name: Str, samples: [Sample], baseline: Baseline, noise: Noise = 
   claim if succeeds {
     every i, point in result.points {
       identical(point.conversion, integrate.conversions(samples, baseline, noise)[i])
+    }
+  }
+
+  // The rate was measured on a ramp.
+  claim if succeeds {
+    any last in 0..samples.size {
+      any first in 0..last {
+        is_ramp(samples, first, last) and identical(result.rate, slope(samples[first..last + 1]))
+      }
     }
   }
 

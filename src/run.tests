@@ -131,7 +131,8 @@ fn exact_slope(rows: [Reading]) -> F64 {
   0.6 * F64(rise) / F64(rows.sum(row => (rows.size * row.seconds - time) * row.seconds))
 }
 
-fn exact_rate(rows: [Reading]) -> F64 {
+// Returns none if there's no ramp.
+fn exact_rate(rows: [Reading]) -> F64? {
   levels = rows.map(row => row.hundredths).sorted()
   (lowest, highest) = (levels[0], levels[levels.size - 1])
   span = highest - lowest
@@ -150,7 +151,7 @@ fn exact_rate(rows: [Reading]) -> F64 {
     if 20 * (row.hundredths - lowest) <= span { begin = i }
   }
 
-  exact_slope(rows)
+  none
 }
 
 // With these few levels, rows are often just 5% of the span from one end of it.
@@ -171,7 +172,15 @@ test "any temperatures give the rate that exact arithmetic does" (
   }
 
   if rows.size < 3 or rows[0].seconds == seconds { return }
-  expect measured_rate(as_exported(rows)).is_near(exact_rate(rows), 1e-6)
+  samples = as_exported(rows)
+  if exact_rate(rows) is some(rate) {
+    expect measured_rate(samples).is_near(rate, 1e-6)
+  } else if reason(samples) == "no heating ramp was found, perhaps because it cools" {
+    expect exact_slope(rows) >= 0.0  // Rounding may tip a slope of just 0 either way.
+  } else {
+    expect accept(samples) fails Rejection.rate_not_positive(_)
+    expect exact_slope(rows) <= 0.0 and measured_rate(samples).is_near(exact_slope(rows), 1e-6)
+  }
 }
 
 fn as_exported(rows: [Reading]) -> List<Sample> {
