@@ -1,7 +1,6 @@
 # Notes
 
 ## Open questions about the spec
-- **Should a ramp be found in a run that also cools?** The rule takes the span over the whole file. So no row begins a ramp if the file starts near its highest temperature, or cools afterwards to well below where it started, as in 100 to 200 to 25 °C. All rows are then used, and the holds count in the rate. A ramp of 10 K/min from 60 to 300 °C that then cools to 25 °C at 50 K/min is given 1.186 K/min, and is fitted beside a plain run of 10 K/min, with exit code 0. The alternative is to take the lowest temperature from the rows before the highest.
 - **Should a run whose ramp isn't straight be set aside?** A hold of 5 minutes partway up turns 10 K/min into 8.929, and one stray reading of 999 °C turns it into 9500. If rows are more than 5% of the span apart, a hold that ends between two of them counts too, and turned 20 into 19.33. Each follows the rule for the rate, and hides a repeat, so the first and the last go against rule 8. The alternative needs a limit on how far a row may be from the ramp's line.
 - **Should a number in a unit reject the run?** Only letters are read, so `Time (10^3 s)` is in seconds. But a number can also be a label, as in `Temperature 1 (°C)`.
 
@@ -17,6 +16,7 @@
 9. How the rates are measured doesn't affect the fits of the runs that are accepted.
 10. A run that starts or ends further off its baseline than the limit never reaches a fit.
 11. Under a linear baseline, a level hold before or after the ramp adds no heat.
+12. Every fitted run's rate was measured on a ramp.
 
 ## Other rules that a user would notice
 - There is no tolerance for a decrease in the conversion. `--noise` leaves out the tails, and the rule is just as strict inside the peak.

@@ -173,7 +173,7 @@ test "the chosen baseline is the one that's subtracted" with scenarios {
 
 test "it isn't a success if no model can be evaluated" with scenarios {
   with_tool(() => {
-    write_file("frozen", "t (s),T (K),q\n0,1e-300,0\n0,1e-300,1\n60,1e-300,0\n60,2,0\n")
+    write_file("frozen", "t (s),T (K),q\n0,1e-300,0\n60,2,0\n120,1e-300,1\n180,2,0\n")
     outcome = run_command("-b zero slow frozen")
     expect outcome.exit_code == 2
     expect outcome.stderr == "kinfit: no model can be evaluated on these runs\n"

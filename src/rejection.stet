@@ -16,6 +16,7 @@ pub type Rejection =
   | no_time_passes
   | too_large
   | rate_not_positive(rate: F64)
+  | no_ramp
   | ends_too_cool
   | no_peak
   | conversion_decreases(line: Int, amount: F64)
@@ -40,6 +41,7 @@ pub fn Rejection.message(self) -> Text {
     :no_time_passes => "every row has the same time"
     :too_large => "its numbers are too large to compute with"
     :rate_not_positive(rate) => "its heating rate, {rounded(rate)} K/min, isn't positive"
+    :no_ramp => "no heating ramp was found, perhaps because it cools"
     :ends_too_cool => "it ends too cool for a linear baseline"
     :no_peak => "there's no net heat between the curve and the baseline"
     :conversion_decreases(line, amount) =>

@@ -63,8 +63,37 @@ const least_span = 1.0
 // A ramp's ends are within this share of the span from the lowest and the highest temperature.
 const end_share = 0.05
 
-// Returns the slope of the ramp without its holds, or of all the rows if there's no ramp.
+// Time passes from the first of these rows to the last. They're within 5% of the span from the
+// lowest and the highest temperature, give or take rounding, and no row between them is.
+spec fn is_ramp(samples: [Sample], first: Int, last: Int) -> Bool {
+  (lowest, highest) = kelvin_range(samples)
+  margin = 0.05 * (highest - lowest) + 1e-9
+  0 <= first < last < samples.size
+    and samples[first].seconds < samples[last].seconds
+    and samples[first].kelvin - lowest <= margin
+    and highest - samples[last].kelvin <= margin
+    and every i in first + 1..last {
+      not (samples[i].kelvin - lowest <= margin or highest - samples[i].kelvin <= margin)
+    }
+}
+
+spec fn is_rate_of_a_ramp(rate: F64, samples: [Sample]) -> Bool {
+  any last in 0..samples.size {
+    any first in 0..last {
+      is_ramp(samples, first, last) and identical(rate, slope(samples[first..last + 1]))
+    }
+  }
+}
+
+// Returns the slope of the ramp without its holds.
 fn heating_rate(samples: [Sample]) -> F64 {
+  claim if succeeds and result > 0.0 { is_rate_of_a_ramp(result, samples) }
+  claim if succeeds and result > 0.0 {
+    any cold in samples {
+      any hot in samples { hot.kelvin - cold.kelvin >= 0.999999 }
+    }
+  }
+
   (lowest, highest) = kelvin_range(samples)
   span = highest - lowest
   if span < least_span - rounding_kelvins { return 0.0 }
@@ -74,10 +103,13 @@ fn heating_rate(samples: [Sample]) -> F64 {
     samples.find_where(row => highest - row.kelvin <= margin) else panic("a row is the highest")
   beginning = samples[..last].find_last_where(row => row.kelvin - lowest <= margin)
   if beginning is some(first) and samples[first].seconds < samples[last].seconds {
-    slope(samples[first..last + 1])
-  } else {
-    slope(samples)
+    return slope(samples[first..last + 1])
   }
+
+  // The slope over all rows only chooses the reason.
+  overall = slope(samples)
+  if overall > 0.0 { fail Rejection.no_ramp }
+  fail Rejection.rate_not_positive(overall)
 }
 
 fn check_conversion(points: [Point]) {
@@ -103,20 +135,6 @@ spec fn is_point_of(point: Point, sample: Sample) -> Bool {
     and identical(point.kelvin, sample.kelvin)
 }
 
-// Time passes from the first of these rows to the last. They're within 5% of the span from the
-// lowest and the highest temperature, give or take rounding, and no row between them is.
-spec fn is_ramp(samples: [Sample], first: Int, last: Int) -> Bool {
-  (lowest, highest) = kelvin_range(samples)
-  margin = 0.05 * (highest - lowest) + 1e-9
-  0 <= first < last < samples.size
-    and samples[first].seconds < samples[last].seconds
-    and samples[first].kelvin - lowest <= margin
-    and highest - samples[last].kelvin <= margin
-    and every i in first + 1..last {
-      not (samples[i].kelvin - lowest <= margin or highest - samples[i].kelvin <= margin)
-    }
-}
-
 pub fn Run.new(name: Str, samples: [Sample], baseline: Baseline, noise: Noise = 0.0) -> Run {
   claim if succeeds { result.name == name and result.points.size == samples.size }
   claim if succeeds {
@@ -130,14 +148,7 @@ pub fn Run.new(name: Str, samples: [Sample], baseline: Baseline, noise: Noise = 
     }
   }
 
-  // The rate was measured on a ramp.
-  claim if succeeds {
-    any last in 0..samples.size {
-      any first in 0..last {
-        is_ramp(samples, first, last) and identical(result.rate, slope(samples[first..last + 1]))
-      }
-    }
-  }
+  claim if succeeds { is_rate_of_a_ramp(result.rate, samples) }
 
   // A run starts and ends on its baseline. A linear one is drawn through both ends.
   claim if succeeds and baseline is :zero { has_ends_near(0.0, samples, noise) }
