@@ -423,3 +423,13 @@ test "a run that cools to well below its start isn't fitted at its overall slope
       == set_aside("chilled.csv", "no heating ramp was found, perhaps because it cools")
   })
 }
+
+test "a number in a unit isn't ignored" with scenarios {
+  with_tool(() => {
+    rows = "0,100,0\n0.12,120,1\n0.24,140,4\n0.36,160,6\n0.48,180,2\n0.6,200,0\n"
+    write_file("plain.csv", header + plain_rows)
+    write_file("scaled.csv", "Time (10^3 s),Temperature 1 (°C),Heat Flow (W/g)\n{rows}")
+    expect run_command("--baseline zero plain.csv scaled.csv")
+      == set_aside("scaled.csv", `line 1: the unit of "Time (10^3 s)" isn't known`)
+  })
+}
