@@ -76,3 +76,27 @@ test "the temperature's unit is read the same with or without a space before it"
     expect units_of("t", "{name}{unit}", assumed) == units_of("t", "{name} {unit}", assumed)
   }
 }
+
+fn with_number(parts: [Str], at: Int, number: Str) -> Text {
+  "{parts[..at].join("")}{number}{parts[at..].join("")}"
+}
+
+test "a number is a label before a unit's bracket or slash, and spoils the unit after it" {
+  (opening, closing) = each(("(", ")"), ("[", "]"), ("/", ""), ("（", "）"))
+  number = each("0", "9", "10^3", "1e-3", "²", "１", "٣")
+  (time_unit, temperature_unit, units) = each(("s", "K", si), ("", "", Units {}))
+  for at in 1..=4 {
+    time = with_number(["Time ", opening, time_unit, closing], at, number)
+    temperature = with_number(["T ", opening, temperature_unit, closing], at, number)
+    if at == 1 {
+      expect units_of(time, temperature, Units {}) == units
+    } else {
+      expect header("{time},T,q") fails Rejection.unknown_unit(1, time)
+      expect header("t,{temperature},q") fails Rejection.unknown_unit(1, temperature)
+    }
+  }
+}
+
+test "other columns may have numbers in their units" {
+  expect header("t (s),T (K),DSC (10^-3 W/g),Area [m2]").units == si
+}
