@@ -2,7 +2,6 @@
 
 ## Open questions about the spec
 - **Should a run whose ramp isn't straight be set aside?** A hold of 5 minutes partway up turns 10 K/min into 8.929, and one stray reading of 999 °C turns it into 9500. If rows are more than 5% of the span apart, a hold that ends between two of them counts too, and turned 20 into 19.33. Each follows the rule for the rate, and hides a repeat, so the first and the last go against rule 8. The alternative needs a limit on how far a row may be from the ramp's line.
-- **Should a number in a unit reject the run?** Only letters are read, so `Time (10^3 s)` is in seconds. But a number can also be a label, as in `Temperature 1 (°C)`.
 
 ## Rules that must always hold
 1. A run whose conversion ever decreases or goes above one never reaches a fit.
@@ -29,6 +28,7 @@
 - A first row with no number in it is a header. It has to name each quantity once: `time` or `t`; `temp…` or `T`; and `heat flow`, `DSC`, `HF` or `q`.
 - A comment names a quantity by those same words, so one in prose that has all three can set aside a file with no header. A file with no rows has no comment read.
 - The last word of the time or temperature column's name is its unit, which overrides the option. An unknown unit rejects the run. Letters that are joined to `temp` or `temperature` are such a word too, as in `TempK`. `température`, `temperatur` and `temperatura` are whole names.
+- In the name of the time or temperature column, a digit anywhere after a `(`, `[` or `/` makes the unit unknown. Raised digits, those of other scripts and full-width brackets count too. Any other number is a label, as in `Temperature 1 (°C)`.
 - A header's words may be in any alphabet, so `µs` and `秒` are unknown units, and `ΔT` isn't `T`. `℃` is `°C`.
 - A file is UTF-8 or Latin-1, with decimal points. A decimal comma is non-numeric.
 - A temperature that's past one of the limits for the heating rate or a linear baseline by no more than rounding (1e-9 K) is on it.

@@ -72,6 +72,13 @@ fn unit_word(words: [Text], means_quantity: fn(Str) -> Bool) -> Text? {
   if word == name { none } else { Text(word.trim_prefix(name)) }
 }
 
+// Words have no digits, so this is what keeps "Time (10^3 s)" from being read as seconds.
+fn has_number_in_unit(name: Str) -> Bool {
+  chars = unicode.nfkc(name).char_list()
+  opening = chars.find_where(c => c is '(' | '[' | '/') else return false
+  chars[opening..].any(c => unicode.is_digit(c))
+}
+
 fn only_column(
   names: [List<Text>],
   line: Int,
@@ -108,9 +115,14 @@ pub fn from_header(names: [Str], line: Int, assumed: Units) -> Columns {
   }
 
   var units = assumed
+  if has_number_in_unit(names[time]) { fail Rejection.unknown_unit(line, names[time]) }
   if unit_word(words[time], means_time) is some(word) {
     units.time = TimeUnit.all.first_where(unit => unit.spellings.words().has(word))
       else fail Rejection.unknown_unit(line, names[time])
+  }
+
+  if has_number_in_unit(names[temperature]) {
+    fail Rejection.unknown_unit(line, names[temperature])
   }
 
   if unit_word(words[temperature], means_temperature) is some(word) {

@@ -83,7 +83,7 @@ fn with_number(parts: [Str], at: Int, number: Str) -> Text {
 
 test "a number is a label before a unit's bracket or slash, and spoils the unit after it" {
   (opening, closing) = each(("(", ")"), ("[", "]"), ("/", ""), ("（", "）"))
-  number = each("0", "9", "10^3", "1e-3", "²", "１", "٣")
+  number = each("0", "9", "10^3", "0.001", "²", "１", "٣")
   (time_unit, temperature_unit, units) = each(("s", "K", si), ("", "", Units {}))
   for at in 1..=4 {
     time = with_number(["Time ", opening, time_unit, closing], at, number)
