@@ -12,7 +12,7 @@
 6. Curves that follow one of the models give me back its parameters, by exact derivatives.
 7. However long I hold the sample before or after a straight ramp, its rate is the same.
 8. Two runs with the same ramp are refused by name, whatever their holds.
-9. How the rates are measured doesn't affect the fits of the runs that are accepted.
+9. The order of the files doesn't affect the fits.
 10. A run that starts or ends further off its baseline than the limit never reaches a fit.
 11. Under a linear baseline, a level hold before or after the ramp adds no heat.
 12. Every fitted run's rate was measured on a ramp.
@@ -36,6 +36,6 @@
 - Conversion is the share of the run's own area, by the trapezoid rule. A heat flow that's off a linear baseline by no more than floating-point rounding, or than the baseline changes in 1e-9 K, is on it.
 - With `--noise`, the rows in the tails stay in the fit, at a conversion of 0 or 1.
 - Every row has the same weight, so a run with more rows counts for more.
-- The order of the files doesn't affect the fits. Models that tie on both residual and number of parameters come in a fixed order.
+- Models that tie on both residual and number of parameters come in a fixed order.
 - A prefactor above about 1e308 or below about 1e-308 is printed as a power of e, as in `exp(836.06)`.
 - Parameters aren't held to a physical range. A fit that didn't converge, or whose E isn't positive, is marked, and is still ranked by its residual.

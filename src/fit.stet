@@ -43,9 +43,7 @@ fn residuals_of(curve: MasterCurve<F64>, values: Values<F64>, series: Series) ->
   })
 }
 
-fn overall_rms(residuals: [List<F64>], series: Series) -> F64 {
-  root_mean_square(series.summing_order().flat_map(i => residuals[i]))
-}
+fn overall_rms(residuals: [List<F64>]) -> F64 { root_mean_square(residuals.flat_map(run => run)) }
 
 // Returns the position of the first point that's at least half converted. It's never the run's
 // first point, which has had no exposure to scale a guess by.
@@ -74,14 +72,13 @@ const starting_energies = [10.0, 20.0, 40.0, 60.0, 80.0, 110.0, 150.0, 200.0, 28
 fn first_guess(model: Model, series: Series) -> Values<F64>? {
   shape = starting_shape(model)
   curve = master_curve(model.family, shape.values(0.0, 0.0)) else panic("a start is a reaction")
-  order = series.summing_order()
   guesses = starting_energies.map(energy => {
-    total = math.sum_of(order, i => ln_prefactor_for(series.runs[i], curve, model, energy))
+    total = math.sum_of(series.runs, run => ln_prefactor_for(run, curve, model, energy))
     shape.values(energy, total / F64(series.runs.size))
   })
 
   usable = guesses.filter(guess => guess.of(:ln_prefactor).is_finite())
-  usable.min_by(guess => overall_rms(residuals_of(curve, guess, series), series))
+  usable.min_by(guess => overall_rms(residuals_of(curve, guess, series)))
 }
 
 // Returns all of a model's values, given those that it fits.
@@ -89,18 +86,6 @@ fn values_of(model: Model, fitted: [F64]) -> Values<F64> {
   var values = starting_shape(model).values(0.0, 0.0)
   for i, parameter in model.parameters() { values.all[Int(parameter)] = fitted[i] }
   values
-}
-
-spec fn point_count(series: Series, position: Int) -> Int {
-  if 0 <= position < series.runs.size { series.runs[position].points.size } else { 0 }
-}
-
-proof fn counts_every_point(series: Series, order: [Int]) {
-  require is_permutation(order, range_list(0, series.runs.size))
-
-  claim order.sum(at => point_count(series, at)) == series.runs.sum(run => run.points.size)
-
-  permutation_sum(order, range_list(0, series.runs.size), at => point_count(series, at))
 }
 
 fn linearize(model: Model, fitted: [F64], series: Series) -> Linearized? {
@@ -111,11 +96,9 @@ fn linearize(model: Model, fitted: [F64], series: Series) -> Linearized? {
   values = Values { all: Dual.variables(values_of(model, fitted).all) }
   curve = try master_curve(model.family, values)
   var sums = Linearized(parameters.size), derivatives = List.filled(parameters.size, 0.0)
-  order = series.summing_order()
-  for done, position in order {
-    invariant sums.count == order[..done].sum(at => point_count(series, at))
+  for done, run in series.runs {
+    invariant sums.count == series.runs[..done].sum(added => added.points.size)
 
-    run = series.runs[position]
     spec earlier = sums.count
     for i, predicted in curve.conversions(values, run.points) {
       invariant sums.count == earlier + i
@@ -125,7 +108,6 @@ fn linearize(model: Model, fitted: [F64], series: Series) -> Linearized? {
     }
   }
 
-  proof counts_every_point(series, order)
   sums
 }
 
@@ -151,7 +133,7 @@ fn describe(model: Model, solution: Solution, series: Series) -> Fit {
     correlation: inverse.map(matrix => matrix[0][1] / (matrix[0][0].sqrt() * matrix[1][1].sqrt())),
     has_converged: solution.has_converged(),
     residuals,
-    rms_residual: overall_rms(residuals, series),
+    rms_residual: overall_rms(residuals),
   }
 }
 

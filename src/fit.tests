@@ -89,7 +89,7 @@ fn first_order_residuals(series: Series, energy: F64, ln_prefactor: F64) -> List
   })
 }
 
-// Returns runs of different lengths. A long hold at the start puts the fastest first in the sums.
+// Returns runs of different lengths. The fastest has a long hold at its start.
 fn held_runs() -> List<Run> {
   var held = ramp([0.0, 0.0, 1.0, 4.0, 2.0, 0.0], 20.0)
   held[0] = export.Sample { ..held[0], seconds: -36_000.0, kelvin: held[1].kelvin }
@@ -100,10 +100,8 @@ fn held_runs() -> List<Run> {
   ]
 }
 
-test "in whatever order the runs are added up, each row counts once" {
+test "each row of each run counts once" {
   series = Series(held_runs())
-  expect series.summing_order() == [2, 0, 1]
-
   fit = fitted(:first_order, series)
   parameters = fit.estimates.map(estimate => estimate.value)
   plain = first_order_residuals(series, parameters[0], parameters[1])

@@ -8,12 +8,10 @@ pub data Point { line: Int, seconds: F64, kelvin: F64, conversion: F64 }
 
 pub type Run {
   pub readonly name: Text,
-  pub readonly rate: F64,           // the heating rate, in kelvins a minute
-  pub readonly overall_slope: F64,  // of temperature against time, over all the rows
+  pub readonly rate: F64,  // the heating rate, in kelvins a minute
   pub readonly points: List<Point>,
 }
   claim @rate > 0.0 and @rate.is_finite()
-  claim @overall_slope.is_finite()
   // Its temperatures span a kelvin, give or take rounding.
   claim any cold in @points {
     any hot in @points { hot.kelvin - cold.kelvin >= 0.999999 }
@@ -157,8 +155,7 @@ pub fn Run.new(name: Str, samples: [Sample], baseline: Baseline, noise: Noise = 
   check_samples(samples)
 
   // Every row is fitted, so an overflow counts even if it's outside the ramp.
-  overall_slope = slope(samples)
-  if not overall_slope.is_finite() { fail Rejection.too_large }
+  if not slope(samples).is_finite() { fail Rejection.too_large }
 
   rate = heating_rate(samples)
   if not rate.is_finite() { fail Rejection.too_large }
@@ -172,5 +169,5 @@ pub fn Run.new(name: Str, samples: [Sample], baseline: Baseline, noise: Noise = 
 
   check_conversion(points)
   integrate.check_ends(samples, baseline, noise)
-  Run { name, rate, overall_slope, points }
+  Run { name, rate, points }
 }

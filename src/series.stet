@@ -12,7 +12,8 @@ spec fn are_distinct(a: Run, b: Run) -> Bool {
   is_clearly_below(a.rate, b.rate) or is_clearly_below(b.rate, a.rate)
 }
 
-// The runs are in order of heating rate.
+// The runs are in order of heating rate. A fit adds them up in that order, so the order of the
+// files can't affect how its sums are rounded.
 pub type Series { pub readonly runs: List<Run> }
   claim @runs.size >= 2
   claim every j in 0..@runs.size {
@@ -67,17 +68,4 @@ pub fn Series.new(accepted: [Run]) -> Series {
   }
 
   Series { runs }
-}
-
-// Returns the positions of the runs, in the order in which a fit adds them up. A parameter that the
-// curves don't determine moves with the rounding of those sums, so this order is kept apart from
-// the heating rates, which mustn't affect a fit.
-pub fn Series.summing_order(self) -> List<Int> {
-  // Each run is added exactly once.
-  claim is_permutation(result, range_list(0, @runs.size))
-  claim every i in 1..result.size {
-    not (@runs[result[i]].overall_slope < @runs[result[i - 1]].overall_slope)
-  }
-
-  List.filled_by(@runs.size, i => i).sorted_by(i => @runs[i].overall_slope)
 }
