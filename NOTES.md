@@ -1,7 +1,8 @@
 # Notes
 
 ## Open questions about the spec
-- **Should a run whose ramp isn't straight be set aside?** A hold of 5 minutes partway up turns 10 K/min into 8.929, and one stray reading of 999 °C turns it into 9500. If rows are more than 5% of the span apart, a hold that ends between two of them counts too, and turned 20 into 19.33. Each follows the rule for the rate, and hides a repeat, so the first and the last go against rule 8. The alternative needs a limit on how far a row may be from the ramp's line.
+- **Should rules 7 and 8 hold when the rows are more than 5% of the span apart?** A hold that ends between two such rows counts in the rate, and turned 20 K/min into 19.33, which hides a repeat. Mending that would change how a ramp is found, which is to stay as it is. README.md warns of it.
+- **Should a factor outside a unit's brackets reject the run?** A number before any `(`, `[` or `/` is a label, so `Time x1000 (s)` is read as seconds, and `1000/T (K)` as the temperature.
 
 ## Rules that must always hold
 1. A run whose conversion ever decreases or goes above one never reaches a fit.
@@ -11,7 +12,7 @@
 5. Models are ranked by residual, and a tie goes to the model with fewer parameters.
 6. Curves that follow one of the models give me back its parameters, by exact derivatives.
 7. However long I hold the sample before or after a straight ramp, its rate is the same.
-8. Two runs with the same ramp are refused by name, whatever their holds.
+8. Two runs with the same ramp are refused by name, whatever their holds before and after it.
 9. The order of the files doesn't affect the fits.
 10. A run that starts or ends further off its baseline than the limit never reaches a fit.
 11. Under a linear baseline, a level hold before or after the ramp adds no heat.
@@ -32,7 +33,7 @@
 - A header's words may be in any alphabet, so `µs` and `秒` are unknown units, and `ΔT` isn't `T`. `℃` is `°C`.
 - A file is UTF-8 or Latin-1, with decimal points. A decimal comma is non-numeric.
 - A temperature that's past one of the limits for the heating rate or a linear baseline by no more than rounding (1e-9 K) is on it.
-- The fit follows the measured temperatures, so a ramp needn't be straight.
+- The fit follows the measured temperatures, so a ramp needn't be straight. One with a hold partway up or a stray reading is accepted.
 - Conversion is the share of the run's own area, by the trapezoid rule. A heat flow that's off a linear baseline by no more than floating-point rounding, or than the baseline changes in 1e-9 K, is on it.
 - With `--noise`, the rows in the tails stay in the fit, at a conversion of 0 or 1.
 - Every row has the same weight, so a run with more rows counts for more.
