@@ -1,30 +1,32 @@
 # Notes
 
 ## Open questions about the spec
-- **Should rules 7 and 8 hold when the rows are more than 5% of the span apart?** A hold that ends between two such rows counts in the rate, and turned 20 K/min into 19.33, which hides a repeat. Mending that would change how a ramp is found, which is to stay as it is. README.md warns of it.
-- **Should a factor outside a unit's brackets reject the run?** A number before any `(`, `[` or `/` is a label, so `Time x1000 (s)` is read as seconds, and `1000/T (K)` as the temperature.
+None.
 
 ## Rules that must always hold
 1. A run whose conversion ever decreases or goes above one never reaches a fit.
-2. No row is skipped. A missing or non-numeric field rejects its run, with the line's number.
+2. No row is skipped in reading a file. A missing or non-numeric field rejects its run, with the line's number, even outside the window.
 3. A fit uses at least two heating rates, all positive and distinct. A repeated rate is refused by name.
 4. I'm told of every run that is set aside, and why, and the other runs are still fitted.
 5. Models are ranked by residual, and a tie goes to the model with fewer parameters.
 6. Curves that follow one of the models give me back its parameters, by exact derivatives.
-7. However long I hold the sample before or after a straight ramp, its rate is the same.
-8. Two runs with the same ramp are refused by name, whatever their holds before and after it.
+7. However long I hold the sample before or after a straight ramp, its rate is the same, if its rows are at most 5% of the span apart.
+8. Two runs with the same ramp are refused by name, whatever their holds before and after it, if their rows are at most 5% of the span apart.
 9. The order of the files doesn't affect the fits.
 10. A run that starts or ends further off its baseline than the limit never reaches a fit.
 11. Under a linear baseline, a level hold before or after the ramp adds no heat.
 12. Every fitted run's rate was measured on a ramp.
+13. A run with limits gives the same numbers as a file of just its window's rows, apart from line numbers.
+14. A run whose heat is outside the tolerance never reaches a fit.
 
 ## Other rules that a user would notice
 - There is no tolerance for a decrease in the conversion. `--noise` leaves out the tails, and the rule is just as strict inside the peak.
-- A repeated rate stops the command. A run that was already set aside doesn't count as a repeat.
+- A repeated rate stops the command. A run that was set aside, even for its heat, doesn't count as a repeat.
 - Rates within 2% of the higher one are the same. So are two that are just 2% apart, give or take rounding (a billionth of the higher one).
 - Residuals tie when their root mean squares agree to four decimal places, as printed. Outside a tie, a model's extra parameters cost it nothing.
 - A run is also set aside if its file can't be read, it has fewer than three rows, its time goes back or never moves, a temperature isn't above absolute zero, its rate isn't positive, it has no net heat, or its numbers overflow.
-- Only a run's first fault is reported. Ending too cool for a linear baseline comes after the reasons about the rate, and before those about heat and conversion. Being off its baseline comes last, and names the first row if both ends are off. A run that's set aside is named both on standard error and in the report.
+- Only a run's first fault is reported. A bad header or field comes first, and then not heating through its limits. Ending too cool for a linear baseline comes after the reasons about the rate, and before those about heat and conversion. Being off its baseline is the last of its own checks, and names the first row if both ends are off. The heats are compared after that.
+- Runs that are set aside are named both on standard error and in the report, in the order of the files, whatever the reason.
 - Every row has as many fields as the header, or three if there's none. A column that isn't used has to be numeric too.
 - A first row with no number in it is a header. It has to name each quantity once: `time` or `t`; `temp…` or `T`; and `heat flow`, `DSC`, `HF` or `q`.
 - A comment names a quantity by those same words, so one in prose that has all three can set aside a file with no header. A file with no rows has no comment read.
@@ -32,7 +34,10 @@
 - In the name of the time or temperature column, a digit anywhere after a `(`, `[` or `/` makes the unit unknown. Raised digits, those of other scripts and full-width brackets count too. Any other number is a label, as in `Temperature 1 (°C)`.
 - A header's words may be in any alphabet, so `µs` and `秒` are unknown units, and `ΔT` isn't `T`. `℃` is `°C`.
 - A file is UTF-8 or Latin-1, with decimal points. A decimal comma is non-numeric.
-- A temperature that's past one of the limits for the heating rate or a linear baseline by no more than rounding (1e-9 K) is on it.
+- A temperature that misses one of the limits for the window, the heating rate or a linear baseline by no more than rounding (1e-9 K) is on it.
+- A limit's `C` or `K` is a capital, with no space before it. FROM has to be below TO by more than rounding (1e-9 K), so `0.2C:273.35K` is refused. Two `--limits` for the same runs are refused even if they agree.
+- A time that goes back, or a temperature that isn't above absolute zero, isn't a bad field, so it doesn't matter outside the window.
+- A heat that's past the tolerance by no more than rounding (a billionth of the median) is on it. If the median is 0, every run is set aside.
 - The fit follows the measured temperatures, so a ramp needn't be straight. One with a hold partway up or a stray reading is accepted.
 - Conversion is the share of the run's own area, by the trapezoid rule. A heat flow that's off a linear baseline by no more than floating-point rounding, or than the baseline changes in 1e-9 K, is on it.
 - With `--noise`, the rows in the tails stay in the fit, at a conversion of 0 or 1.
