@@ -2,7 +2,7 @@
 import ./columns { Columns, Units }
 import ./rejection { Rejection }
 
-// One row of an export. The heat flow's unit doesn't matter, since it cancels in the conversion.
+// One row of an export. The heat flow stays in the file's unit, which cancels in the conversion.
 pub data Sample { line: Int, seconds: F64, kelvin: F64, heat_flow: F64 }
 
 // Converting to kelvins rounds a temperature. That mustn't put a row that's on a limit outside it.

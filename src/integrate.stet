@@ -91,13 +91,18 @@ spec fn goes_from_zero_to_one(shares: [F64]) -> Bool {
   shares.size > 0 and shares[0] == 0.0 and shares[shares.size - 1] == 1.0
 }
 
-// Returns the share of the whole area that's been passed at each row, by the trapezoid rule. The
-// sign cancels, so a peak may point up or down.
-fn shares_of_area(samples: [Sample], heights: [F64]) -> List<F64> {
+pub data Integral {
+  heat: F64,               // the whole area, over seconds and with its sign
+  conversions: List<F64>,  // the share of it that's been passed at each row
+}
+
+// Integrates by the trapezoid rule. The sign cancels in a share, so a peak may point up or down.
+fn trapezoids(samples: [Sample], heights: [F64]) -> Integral {
   require samples.size > 0
 
+  claim if succeeds { result.heat.is_finite() and result.heat != 0.0 }
   claim if succeeds {
-    result.size == samples.size and goes_from_zero_to_one(result)
+    result.conversions.size == samples.size and goes_from_zero_to_one(result.conversions)
   }
 
   var areas: List<F64> = [0.0], total = 0.0
@@ -110,16 +115,17 @@ fn shares_of_area(samples: [Sample], heights: [F64]) -> List<F64> {
 
   if not total.is_finite() { fail Rejection.too_large }
   if total == 0.0 { fail Rejection.no_peak }
-  areas.map(area => area / total)
+  Integral { heat: total, conversions: areas.map(area => area / total) }
 }
 
-// Returns the conversion at each row. Between its ends, nothing here keeps it rising or below one.
-pub fn conversions(samples: [Sample], baseline: Baseline, noise: Noise = 0.0) -> List<F64> {
+// Between its ends, nothing here keeps the conversion rising or below one.
+pub fn integral(samples: [Sample], baseline: Baseline, noise: Noise = 0.0) -> Integral {
   require samples.size > 0
 
+  claim if succeeds { result.heat.is_finite() and result.heat != 0.0 }
   claim if succeeds {
-    result.size == samples.size and goes_from_zero_to_one(result)
+    result.conversions.size == samples.size and goes_from_zero_to_one(result.conversions)
   }
 
-  shares_of_area(samples, without_tails(above_baseline(samples, baseline), noise))
+  trapezoids(samples, without_tails(above_baseline(samples, baseline), noise))
 }

@@ -1,5 +1,9 @@
 import ./synthetic { ramp }
 
+fn conversions(samples: [Sample], baseline: Baseline) -> List<F64> {
+  integral(samples, baseline).conversions
+}
+
 test "each baseline leaves the same peak" {
   expected = [0.0, 0.125, 0.5, 0.875, 1.0]
   expect conversions(ramp([0.0, 2.0, 4.0, 2.0, 0.0]), :zero) == expected
@@ -41,4 +45,16 @@ test "a dip is kept if it's inside the peak, or deeper than the noise" {
 
 test "nothing is left out unless there's said to be noise" (heights: List<F64>) {
   if heights.all(height => not height.is_nan()) { expect without_tails(heights, 0.0) == heights }
+}
+
+test "the heat is the area above the baseline, over seconds and with its sign" {
+  expect integral(ramp([0.0, 2.0, 4.0, 2.0, 0.0]), :zero).heat == 480.0
+  expect integral(ramp([7.0, 5.0, 3.0, 5.0, 7.0]), :flat).heat == -480.0
+  expect integral(ramp([7.0, 10.0, 13.0, 12.0, 11.0]), :linear).heat == 480.0
+}
+
+test "the heat leaves out the tails that are within the noise" {
+  samples = ramp([0.0, 0.5, 0.0, 100.0, 0.25, 0.0, -1.0, 0.0])
+  expect integral(samples, :zero, noise: 1.0).heat == 60.0 * 100.25
+  expect integral(samples, :zero).heat == 60.0 * 99.75
 }

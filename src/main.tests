@@ -186,9 +186,9 @@ test "the options give the units of a file that has no header" with scenarios {
     outcome = run_command("-b zero --time-unit s --temperature-unit kelvin slow fast")
     expect outcome.stdout.starts_with("""
       Runs
-      file  K/min  rows  from K   to K
-      slow    300     5   20.00  40.00
-      fast    600     5   20.00  60.00
+      file  K/min  rows  from K   to K  heat
+      slow    300     5   20.00  40.00     5
+      fast    600     5   20.00  60.00     5
       """)
   })
 }
@@ -301,7 +301,7 @@ test "℃ in a header takes the place of the option" with scenarios {
   with_tool(() => {
     write_file("sign.csv", "Time (min),Temperature (℃),Heat Flow\n{plain_rows}")
     outcome = run_command("-b zero --temperature-unit kelvin slow sign.csv")
-    expect outcome.stdout.contains("sign.csv     10     6  373.15  473.15\n")
+    expect outcome.stdout.contains("sign.csv     10     6  373.15  473.15  1560\n")
   })
 }
 
@@ -327,7 +327,7 @@ test "a unit that's joined to the temperature's name still counts" with scenario
   with_tool(() => {
     write_file("joined.csv", "Time,TempK,HeatFlow\n{plain_rows}")
     outcome = run_command("-b zero slow joined.csv")
-    expect outcome.stdout.contains("joined.csv     10     6  100.00  200.00\n")
+    expect outcome.stdout.contains("joined.csv     10     6  100.00  200.00  1560\n")
   })
 }
 

@@ -19,17 +19,21 @@ fn columns(heading: List<Text>, rows: [List<Text>], words: [Int]) -> Text {
   unicode.format_table(List.filled(1, heading) + rows, alignments)
 }
 
+// Prints a heat or a parameter.
+fn value_text(value: F64) -> Text { printf.format_double(value, 'g', 6) }
+
 fn run_row(run: Run) -> List<Text> {
   from = run.points[0].kelvin.to_fixed(2)
   to = run.points[run.points.size - 1].kelvin.to_fixed(2)
-  [run.name, rate_text(run.rate), "{run.points.size}", from, to]
+  [run.name, rate_text(run.rate), "{run.points.size}", from, to, value_text(run.heat)]
 }
 
 fn runs_section(series: Series, set_aside: [SetAside]) -> Text {
   claim result.bytes.ends_with(set_aside.flat_map(run => "{run.message()}\n".bytes))
 
+  heading: List<Text> = ["file", "K/min", "rows", "from K", "to K", "heat"]
   var text = "Runs\n"
-  text += columns(["file", "K/min", "rows", "from K", "to K"], series.runs.map(run_row), [0])
+  text += columns(heading, series.runs.map(run_row), [0])
   for run in set_aside { text += "{run.message()}\n" }
   text
 }
@@ -79,11 +83,7 @@ fn ranking_section(series: Series, ranking: Ranking) -> Text {
 
 fn estimate_row(estimate: Estimate) -> List<Text> {
   error = estimate.standard_error.map(size => printf.format_double(size, 'g', 3))
-  [
-    estimate.parameter.label,
-    printf.format_double(estimate.value, 'g', 6),
-    error else "undetermined",
-  ]
+  [estimate.parameter.label, value_text(estimate.value), error else "undetermined"]
 }
 
 // A prefactor that a float can't hold to full precision is left as a power of e.

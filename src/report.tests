@@ -39,9 +39,9 @@ test "the whole report" {
   set_aside = SetAside { name: "bad.csv", rejection: :missing_field(7, 2) }
   expect render(two_runs(), [set_aside], two_fits(), has_all_rows: true) == """
     Runs
-    file      K/min  rows  from K    to K
-    slow.csv    2.5     3  300.00  305.00
-    fast.csv     10     3  300.00  320.00
+    file      K/min  rows  from K    to K  heat
+    slow.csv    2.5     3  300.00  305.00    60
+    fast.csv     10     3  300.00  320.00   -60
     bad.csv is set aside: line 7: field 2 is missing
 
     Ranking, by the RMS residual of conversion

@@ -1,7 +1,7 @@
 // A run that can be trusted. Only this module can make one, and a fit takes nothing else.
 import math
 import ./export { Sample, kelvin_range, rounding_kelvins }
-import ./integrate { Baseline, Noise, has_ends_near }
+import ./integrate { Baseline, Integral, Noise, has_ends_near }
 import ./rejection { Rejection }
 
 pub data Point { line: Int, seconds: F64, kelvin: F64, conversion: F64 }
@@ -9,9 +9,11 @@ pub data Point { line: Int, seconds: F64, kelvin: F64, conversion: F64 }
 pub type Run {
   pub readonly name: Text,
   pub readonly rate: F64,  // the heating rate, in kelvins a minute
+  pub readonly heat: F64,  // the area that the conversion is a share of
   pub readonly points: List<Point>,
 }
   claim @rate > 0.0 and @rate.is_finite()
+  claim @heat != 0.0 and @heat.is_finite()
   // Its temperatures span a kelvin, give or take rounding.
   claim any cold in @points {
     any hot in @points { hot.kelvin - cold.kelvin >= 0.999999 }
@@ -142,8 +144,12 @@ pub fn Run.new(name: Str, samples: [Sample], baseline: Baseline, noise: Noise = 
   // The conversion that's checked is the one that was integrated, with no row dropped or adjusted.
   claim if succeeds {
     every i, point in result.points {
-      identical(point.conversion, integrate.conversions(samples, baseline, noise)[i])
+      identical(point.conversion, integrate.integral(samples, baseline, noise).conversions[i])
     }
+  }
+
+  claim if succeeds {
+    identical(result.heat, integrate.integral(samples, baseline, noise).heat)
   }
 
   claim if succeeds { is_rate_of_a_ramp(result.rate, samples) }
@@ -161,7 +167,7 @@ pub fn Run.new(name: Str, samples: [Sample], baseline: Baseline, noise: Noise = 
   if not rate.is_finite() { fail Rejection.too_large }
   if rate <= 0.0 { fail Rejection.rate_not_positive(rate) }
 
-  conversions = integrate.conversions(samples, baseline, noise)
+  Integral { heat, conversions } = integrate.integral(samples, baseline, noise)
   points = List.filled_by(samples.size, i => {
     Sample { line, seconds, kelvin, .. } = samples[i]
     Point { line, seconds, kelvin, conversion: conversions[i] }
@@ -169,5 +175,5 @@ pub fn Run.new(name: Str, samples: [Sample], baseline: Baseline, noise: Noise = 
 
   check_conversion(points)
   integrate.check_ends(samples, baseline, noise)
-  Run { name, rate, points }
+  Run { name, rate, heat, points }
 }

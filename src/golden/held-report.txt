@@ -1,7 +1,7 @@
 Runs
-file      K/min  rows  from K    to K
-slow.csv      5    44  333.15  513.15
-fast.csv     20    44  333.15  513.15
+file      K/min  rows  from K    to K    heat
+slow.csv      5    44  333.15  513.15  400.02
+fast.csv     20    44  333.15  513.15  399.21
 
 Ranking, by the RMS residual of conversion
 rank  model  parameters  all runs  5 K/min  20 K/min
