@@ -10,6 +10,7 @@ pub type Rejection =
   | missing_field(line: Int, field: Int)
   | not_a_number(line: Int, field: Int, found: Text)
   | extra_field(line: Int, expected: Int)
+  | misses_limits
   | too_few_rows(needed: Int)
   | below_absolute_zero(line: Int)
   | time_goes_back(line: Int)
@@ -35,6 +36,7 @@ pub fn Rejection.message(self) -> Text {
     :missing_field(line, field) => "line {line}: field {field} is missing"
     :not_a_number(line, field, found) => "line {line}: field {field} isn't a number: \"{found}\""
     :extra_field(line, expected) => "line {line}: there are more than {expected} fields"
+    :misses_limits => "it doesn't heat through its limits"
     :too_few_rows(needed) => "it has fewer than {needed} rows"
     :below_absolute_zero(line) => "line {line}: the temperature isn't above absolute zero"
     :time_goes_back(line) => "line {line}: the time is earlier than in the row before"

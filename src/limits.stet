@@ -1,0 +1,86 @@
+// The limits of integration, and the window of a file's rows that they choose.
+import ./columns { TemperatureUnit }
+import ./export { Sample, rounding_kelvins }
+import ./rejection { Rejection }
+
+// Two temperatures, in kelvins.
+pub type Limits { pub readonly from: F64, pub readonly to: F64 }
+  claim 0.0 < @from < @to
+
+// The reasons for which --limits is refused.
+pub type Mistake =
+  | malformed(text: Text)
+  | not_above_absolute_zero(limit: Text)
+  | out_of_order(text: Text)
+
+pub fn Mistake.message(self) -> Text {
+  match self {
+    :malformed(text) => "--limits takes FROM:TO, as in -20C:493.15K, and not \"{text}\""
+    :not_above_absolute_zero(limit) => "--limits has {limit}, which isn't above absolute zero"
+    :out_of_order(text) => "--limits has {text}, in which FROM isn't below TO"
+  }
+}
+
+// Returns none unless the text is a number followed by C or K.
+fn kelvins_of(limit: Str) -> F64? {
+  if limit.strip_suffix("K") is some(number) { return number.to_float() }
+  celsius = try limit.strip_suffix("C")?.to_float()
+  celsius + TemperatureUnit.celsius.zero_in_kelvin
+}
+
+// Reads FROM:TO.
+pub fn Limits.new(text: Str) -> Limits {
+  (low, some(high)) = text.cut(':') else fail Mistake.malformed(text)
+  (some(from), some(to)) = (kelvins_of(low), kelvins_of(high)) else fail Mistake.malformed(text)
+  if not (from > 0.0) { fail Mistake.not_above_absolute_zero(low) }
+  if not (to > 0.0) { fail Mistake.not_above_absolute_zero(high) }
+
+  // One temperature that's written in both units may differ from itself by rounding.
+  if not (from + rounding_kelvins < to) { fail Mistake.out_of_order(text) }
+  Limits { from, to }
+}
+
+// The first of these rows is at or below FROM, and the last, which is a later one, is at or above
+// TO, give or take rounding.
+spec fn heats_through(limits: Limits, samples: [Sample], first: Int, last: Int) -> Bool {
+  0 <= first < last < samples.size
+    and samples[first].kelvin <= limits.from + 1e-9
+    and samples[last].kelvin >= limits.to - 1e-9
+}
+
+// No heating through the limits ends sooner, and none that ends at the same row begins later.
+spec fn is_window(limits: Limits, samples: [Sample], first: Int, last: Int) -> Bool {
+  heats_through(limits, samples, first, last)
+    and (every end in 0..last {
+      every start in 0..end { not heats_through(limits, samples, start, end) }
+    })
+    and (every start in first + 1..last { not heats_through(limits, samples, start, last) })
+}
+
+// Returns the rows of the first heating through the limits.
+pub fn Limits.window(self, samples: [Sample]) -> [Sample] {
+  claim if succeeds {
+    any last in 0..samples.size {
+      any first in 0..last {
+        is_window(self, samples, first, last) and identical(result, samples[first..last + 1])
+      }
+    }
+  }
+
+  claim if fails {
+    every last in 0..samples.size {
+      every first in 0..last { not heats_through(self, samples, first, last) }
+    }
+  }
+
+  var beginning: Int? = none
+  for i, sample in samples {
+    if beginning is some(first) and sample.kelvin >= @to - rounding_kelvins {
+      return samples[first..i + 1]
+    }
+
+    if sample.kelvin <= @from + rounding_kelvins { beginning = i }
+  }
+
+  fail Rejection.misses_limits
+}
