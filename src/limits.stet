@@ -12,12 +12,16 @@ pub type Mistake =
   | malformed(text: Text)
   | not_above_absolute_zero(limit: Text)
   | out_of_order(text: Text)
+  | unknown_file(file: Text)
+  | repeated(file: Text?)
 
 pub fn Mistake.message(self) -> Text {
   match self {
     :malformed(text) => "--limits takes FROM:TO, as in -20C:493.15K, and not \"{text}\""
     :not_above_absolute_zero(limit) => "--limits has {limit}, which isn't above absolute zero"
     :out_of_order(text) => "--limits has {text}, in which FROM isn't below TO"
+    :unknown_file(file) => "--limits names \"{file}\", which isn't one of the files"
+    :repeated(file) => "--limits is given twice for {file else "every run"}"
   }
 }
 
@@ -39,6 +43,30 @@ pub fn Limits.new(text: Str) -> Limits {
   if not (from + rounding_kelvins < to) { fail Mistake.out_of_order(text) }
   Limits { from, to }
 }
+
+// The limits that were given. Those for every run are under the key none.
+pub type Choice { by_file: Map<Text?, Limits> }
+
+// Reads each FROM:TO or FILE=FROM:TO.
+pub fn Choice.new(arguments: [Text], files: [Text]) -> Choice {
+  var by_file = Map<Text?, Limits>()
+  for argument in arguments {
+    (file, text) = split_file(argument)
+    if file is some(name) and not files.has(name) { fail Mistake.unknown_file(name) }
+    if by_file.has(file) { fail Mistake.repeated(file) }
+    by_file[file] = Limits(text)
+  }
+
+  Choice { by_file }
+}
+
+fn split_file(argument: Str) -> (Text?, Text) {
+  (file, some(text)) = argument.cut_last('=') else return (none, argument)
+  (file, text)
+}
+
+// Returns none if the file is to be used whole.
+pub fn Choice.limits_of(self, file: Text) -> Limits? { @by_file.get(file) else @by_file.get(none) }
 
 // The first of these rows is at or below FROM, and the last, which is a later one, is at or above
 // TO, give or take rounding.

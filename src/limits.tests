@@ -89,3 +89,27 @@ test "any temperatures give the window that exact arithmetic does" (levels: List
     expect window_lines("1C:278.15K", rows) fails Rejection.misses_limits
   }
 }
+
+// Returns FROM for each of the files a, b and c=1:2.
+fn chosen(arguments: Str) -> Text {
+  files: List<Text> = ["a", "b", "c=1:2"]
+  choice = Choice(arguments.words().map(word => Text(word)), files) catch mistake {
+    return mistake.message()
+  }
+
+  files.map(file => choice.limits_of(file).map(limits => "{limits.from}") else "whole").join(" ")
+}
+
+test chosen {
+  ""                      => "whole whole whole"
+  "1K:9K"                 => "1 1 1"
+  "b=2K:9K"               => "whole 2 whole"
+  "1K:9K b=2K:9K"         => "1 2 1"
+  "b=2K:9K 1K:9K a=3K:9K" => "3 2 1"
+  "c=1:2=4K:9K"           => "whole whole 4"
+  "./a=1K:9K"             => `--limits names "./a", which isn't one of the files`
+  "=1K:9K"                => `--limits names "", which isn't one of the files`
+  "a="                    => `--limits takes FROM:TO, as in -20C:493.15K, and not ""`
+  "a=1K:9K 1K:9K a=1K:9K" => "--limits is given twice for a"
+  "1K:9K a=1K:9K 2K:9K"   => "--limits is given twice for every run"
+}

@@ -5,6 +5,7 @@ import system
 import ./columns { TemperatureUnit, TimeUnit, Units }
 import ./export
 import ./integrate { Baseline, Noise }
+import ./limits { Choice }
 import ./ranking
 import ./rejection { Rejection }
 import ./report { SetAside }
@@ -16,6 +17,7 @@ data Options {
   files: Files,  // one export for each heating rate
   baseline: Baseline,  // what the heat flow would be with no reaction
   noise: Noise = 0.0,  // leave out tails that stay within this percentage of the peak's height
+  limits: List<Text>,  // integrate between these, as in -20C:493.15K, in every run or in one FILE
   time_unit: TimeUnit = :min,  // for a file whose header doesn't say
   temperature_unit: TemperatureUnit = :celsius,  // for a file whose header doesn't say
   all_rows: Bool,  // print the residuals of every row, and not just of each tenth of conversion
@@ -27,22 +29,37 @@ Options is cli.Cli {
   files as "FILE",
   baseline as "-b --baseline",
   noise as "--noise PERCENT",
+  limits as "--limits [FILE=]FROM:TO",
   time_unit as "--time-unit",
   temperature_unit as "--temperature-unit"
 }
 
-fn load(file: cli.File, options: Options) -> Run {
+fn load(file: cli.File, options: Options, choice: Choice) -> Run {
   claim before io.read(path, _) { path == file.path() }
   claim if succeeds { result.name == file.text() }
 
+  // The whole file is read first. From there on, its window is the run.
+  claim before export.decode(bytes) { last io.read returned stored and bytes == stored }
+  claim before export.parse(text, _) { last export.decode returned whole and text == whole }
+  claim before Run.new(_, samples, _, _) {
+    last export.parse returned all and match choice.limits_of(file.text()) {
+      some(limits) => limits.window(all) returns window and identical(samples, window)
+      none => identical(samples, all)
+    }
+  }
+
+  claim if succeeds { last Run.new returned run and identical(result, run) }
+
   contents = io.read(file.path()) catch e { fail Rejection.unreadable("{e.reason}") }
   units = Units { time: options.time_unit, temperature: options.temperature_unit }
-  Run(file.text(), export.parse(export.decode(contents), units), options.baseline, options.noise)
+  rows = export.parse(export.decode(contents), units)
+  used = if choice.limits_of(file.text()) is some(limits) { limits.window(rows) } else { rows[..] }
+  Run(file.text(), used, options.baseline, options.noise)
 }
 
 data Screened { accepted: List<Run> = [], set_aside: List<SetAside> = [] }
 
-fn screen(options: Options) -> Screened {
+fn screen(options: Options, choice: Choice) -> Screened {
   // Each file is either accepted or set aside, once, and under its own name.
   claim result.accepted.size + result.set_aside.size == options.files.size
   claim every name: Text {
@@ -52,18 +69,18 @@ fn screen(options: Options) -> Screened {
 
   // The files are loaded in turn. Every run is kept, and every rejection is under its file's name.
   claim load.calls.size == options.files.size
-  claim before load(file, _) { identical(options.files.get(load.calls.size), some(file)) }
+  claim before load(file, _, _) { identical(options.files.get(load.calls.size), some(file)) }
   claim every load returned run {
     any kept in result.accepted { identical(kept, run) }
   }
 
-  claim every load(file, _) failed reason {
+  claim every load(file, _, _) failed reason {
     any run in result.set_aside { run.name == file.text() and identical(run.rejection, reason) }
   }
 
   var screened = Screened {}
   for file in options.files {
-    run = load(file, options) catch rejection {
+    run = load(file, options, choice) catch rejection {
       screened.set_aside.push(SetAside { name: file.text(), rejection })
       continue
     }
@@ -90,7 +107,7 @@ fn announce(set_aside: [SetAside]) {
   for run in set_aside { complain(run.message()) }
 }
 
-fn analyze(options: Options) -> Exit {
+fn analyze(options: Options, choice: Choice) -> Exit {
   // Every run that's set aside is named, whether or not the rest can be fitted.
   claim last screen returned screened
     and last announce(runs) returned _
@@ -122,7 +139,7 @@ fn analyze(options: Options) -> Exit {
       and (result.code == 0) == screened.set_aside.is_empty()
   }
 
-  Screened { accepted, set_aside } = screen(options)
+  Screened { accepted, set_aside } = screen(options, choice)
   announce(set_aside)
   if options.noise == 0.0 and set_aside.any(run => run.rejection.may_be_noise()) {
     complain("if that's only noise before or after the peak, give its size with --noise")
@@ -149,5 +166,9 @@ fn analyze(options: Options) -> Exit {
 
 fn main() -> u8 {
   options = cli.read<Options>("kinfit") catch e { return cli.report(e) }
-  analyze(options).code
+  choice = Choice(options.limits, options.files.map(file => Text(file.text()))) catch mistake {
+    return cli.report(cli.invalid("kinfit", system.unquoted_line(mistake.message())))
+  }
+
+  analyze(options, choice).code
 }

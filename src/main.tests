@@ -427,3 +427,93 @@ test "a number in a unit isn't ignored" with scenarios {
       == set_aside("scaled.csv", `line 1: the unit of "Time (10^3 s)" isn't known`)
   })
 }
+
+const raw_slow: [u8] = embed "../examples/raw-5.csv"
+const raw_fast: [u8] = embed "../examples/raw-20.csv"
+const raw_report: [u8] = embed "golden/raw-report.txt"
+
+test "limits leave out a start-up hook, a decomposition and a cooling" with scenarios {
+  with_tool(() => {
+    write_file("slow.csv", raw_slow)
+    write_file("fast.csv", raw_fast)
+    limits = "--limits slow.csv=62C:223C --limits 333.15K:240C"
+    expect run_command("--baseline linear --noise 1 {limits} slow.csv fast.csv")
+      == CommandResult { exit_code: 0, stdout: raw_report.utf8_lossy() }
+  })
+}
+
+// A blank line stands in for each row that's cut, so the line numbers are the same too.
+test "a run with limits gives the same report as a file of just its window" with scenarios {
+  baseline = each(Baseline.all)
+  window = "5,100,0.2\n6,120,3\n7,140,9\n8,160,13\n9,180,5\n10,200,0.5\n"
+  with_tool(() => {
+    write_file("run", "\n\n\n\n{window}")
+    trimmed = run_command("-b {baseline} --all-rows slow run")
+    expect trimmed.exit_code == 0
+
+    write_file("run", "9,250,7\n1,-300,-4\n2,150,1e308\n3,90,2\n{window}11,210,-9\n0,20,5\n")
+    expect run_command("-b {baseline} --all-rows --limits run=110C:190C slow run") == trimmed
+  })
+}
+
+test "the rate is that of the first heating through the limits" with scenarios {
+  with_tool(() => {
+    before = "0,250,3\n5,-30,3\n6,150,3\n7,-25,1\n"
+    window = "8,-20,0\n20,100,0\n22,120,1\n24,140,4\n26,160,6\n28,180,2\n30,200,0\n"
+    after = "31,210,5\n0,-20,0\n6,100,1\n11,200,0\n"
+    limits = each("cycled.csv=-20C:200C", "-20C:200C --limits plain.csv=100C:200C")
+    expect run_beside_plain("cycled.csv", before + window + after, "-b zero --limits {limits}")
+      == repeats_plain("cycled.csv")
+  })
+}
+
+const wide_rows = "0,80,0\n1,100,0\n2,120,2\n3,140,8\n4,160,12\n5,180,4\n6,200,0\n7,220,0\n"
+
+test "a bad field sets its run aside, even outside the window or with no window" with scenarios {
+  (rows, reason) = each(
+    (wide_rows + "8,240,\n", "line 10: field 3 is missing"),
+    ("0,60,x\n" + wide_rows, `line 2: field 3 isn't a number: "x"`),
+    ("0,150,0\n1,160,\n", "line 3: field 3 is missing"),
+  )
+
+  with_tool(() => {
+    expect run_beside_plain("spoiled.csv", rows, "--baseline zero --limits 100C:200C")
+      == set_aside("spoiled.csv", reason)
+  })
+}
+
+test "a run that doesn't heat through its limits is set aside" with scenarios {
+  with_tool(() => {
+    expect run_beside_plain("fast.csv", wide_rows, "--baseline zero --limits 100C:210C")
+      == set_aside("plain.csv", "it doesn't heat through its limits")
+  })
+}
+
+test "a window is checked like any run, by the file's line numbers" with scenarios {
+  (limits, reason) =
+    each(("110C:170C", "line 7: {cut_off}"), ("125C:135C", "it has fewer than 3 rows"))
+
+  with_tool(() => {
+    expect run_beside_plain("fast.csv", wide_rows, "--baseline zero --limits fast.csv={limits}")
+      == set_aside("fast.csv", reason)
+  })
+}
+
+test "a mistake in --limits refuses the command" with scenarios {
+  limits = each(
+    "",
+    "20C",
+    "20:40",
+    "0K:40C",
+    "40C:20C",
+    "other.csv=100C:200C",
+    "20C:40C --limits 20C:40C",
+    "slow=20C:40C --limits slow=25C:40C",
+  )
+
+  with_tool(() => {
+    outcome = run_command("--baseline zero slow fast --limits {limits}")
+    expect outcome.exit_code == 2 and outcome.stdout == ""
+    expect outcome.stderr.starts_with("kinfit: --limits ")
+  })
+}

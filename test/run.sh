@@ -1,6 +1,7 @@
 #!/bin/sh
 # Runs the built program, $PROGRAM, on the example curves. They were simulated with E = 68 kJ/mol,
-# ln A = 12 and f(a) = (1 + 12 a^0.7) (1-a)^1.3, on a sloping baseline with noise.
+# ln A = 12 and f(a) = (1 + 12 a^0.7) (1-a)^1.3, on a sloping baseline. The resin ones
+# have noise, and the raw ones need limits.
 set -e
 
 cp "$(dirname "$0")"/../examples/*.csv .
@@ -54,6 +55,12 @@ expect_text out '1. Cnm: autocatalytic'
 cp resin-5.csv again.csv
 expect_exit 2 --baseline linear --noise 1 resin-2.csv resin-5.csv again.csv
 expect_text err 'the heating rate 5 K/min is repeated, in resin-5.csv and again.csv'
+
+# README.md's example of limits.
+expect_exit 2 --baseline linear --noise 1 raw-*.csv
+expect_exit 0 --baseline linear --noise 1 --limits 60C:240C --limits raw-5.csv=62C:223C raw-*.csv
+expect_text out '1. Cnm: autocatalytic'
+expect_true_energy
 
 expect_exit 0 --help
 expect_text out usage
