@@ -10,14 +10,17 @@ import ./ranking
 import ./rejection { Rejection }
 import ./report { SetAside }
 import ./run { Run }
+import ./screening { HeatTolerance, Outcome, Screened, is_stray, screen }
 import ./series { Series }
 
 // Fits reaction models to DSC curves that were measured at several heating rates.
 data Options {
-  files: Files,  // one export for each heating rate
+  files: Files,        // one export for each heating rate
   baseline: Baseline,  // what the heat flow would be with no reaction
   noise: Noise = 0.0,  // leave out tails that stay within this percentage of the peak's height
   limits: List<Text>,  // integrate between these, as in -20C:493.15K, in every run or in one FILE
+  // set aside a run whose heat is further than this from the median
+  heat_tolerance: HeatTolerance?,
   time_unit: TimeUnit = :min,  // for a file whose header doesn't say
   temperature_unit: TemperatureUnit = :celsius,  // for a file whose header doesn't say
   all_rows: Bool,  // print the residuals of every row, and not just of each tenth of conversion
@@ -30,6 +33,7 @@ Options is cli.Cli {
   baseline as "-b --baseline",
   noise as "--noise PERCENT",
   limits as "--limits [FILE=]FROM:TO",
+  heat_tolerance as "--heat-tolerance PERCENT",
   time_unit as "--time-unit",
   temperature_unit as "--temperature-unit"
 }
@@ -57,38 +61,35 @@ fn load(file: cli.File, options: Options, choice: Choice) -> Run {
   Run(file.text(), used, options.baseline, options.noise)
 }
 
-data Screened { accepted: List<Run> = [], set_aside: List<SetAside> = [] }
-
-fn screen(options: Options, choice: Choice) -> Screened {
-  // Each file is either accepted or set aside, once, and under its own name.
-  claim result.accepted.size + result.set_aside.size == options.files.size
-  claim every name: Text {
-    result.accepted.count(run => run.name == name) + result.set_aside.count(run => run.name == name)
-      == options.files.count(file => file.text() == name)
-  }
+fn load_all(options: Options, choice: Choice) -> List<Outcome> {
+  // Each file has one outcome, under its own name.
+  claim result.size == options.files.size
+  claim every i, outcome in result { outcome.name() == options.files[i].text() }
 
   // The files are loaded in turn. Every run is kept, and every rejection is under its file's name.
   claim load.calls.size == options.files.size
   claim before load(file, _, _) { identical(options.files.get(load.calls.size), some(file)) }
   claim every load returned run {
-    any kept in result.accepted { identical(kept, run) }
+    any outcome in result { outcome is :passed(kept) and identical(kept, run) }
   }
 
   claim every load(file, _, _) failed reason {
-    any run in result.set_aside { run.name == file.text() and identical(run.rejection, reason) }
+    any outcome in result {
+      outcome is :failed(run) and run.name == file.text() and identical(run.rejection, reason)
+    }
   }
 
-  var screened = Screened {}
+  var outcomes = List<Outcome>()
   for file in options.files {
     run = load(file, options, choice) catch rejection {
-      screened.set_aside.push(SetAside { name: file.text(), rejection })
+      outcomes.push(:failed(SetAside { name: file.text(), rejection }))
       continue
     }
 
-    screened.accepted.push(run)
+    outcomes.push(:passed(run))
   }
 
-  screened
+  outcomes
 }
 
 table Exit        | code: u8 {
@@ -108,6 +109,18 @@ fn announce(set_aside: [SetAside]) {
 }
 
 fn analyze(options: Options, choice: Choice) -> Exit {
+  // The outcomes of all the files are screened, and no stray heat reaches a fit.
+  claim before screen(outcomes, tolerance) {
+    last load_all returned loaded
+      and identical(outcomes, loaded)
+      and identical(tolerance, options.heat_tolerance)
+  }
+
+  claim before ranking.compare_models(series) {
+    last load_all returned loaded
+      and every run in series.runs { not is_stray(run.heat, loaded, options.heat_tolerance) }
+  }
+
   // Every run that's set aside is named, whether or not the rest can be fitted.
   claim last screen returned screened
     and last announce(runs) returned _
@@ -139,7 +152,7 @@ fn analyze(options: Options, choice: Choice) -> Exit {
       and (result.code == 0) == screened.set_aside.is_empty()
   }
 
-  Screened { accepted, set_aside } = screen(options, choice)
+  Screened { accepted, set_aside } = screen(load_all(options, choice), options.heat_tolerance)
   announce(set_aside)
   if options.noise == 0.0 and set_aside.any(run => run.rejection.may_be_noise()) {
     complain("if that's only noise before or after the peak, give its size with --noise")

@@ -517,3 +517,47 @@ test "a mistake in --limits refuses the command" with scenarios {
     expect outcome.stderr.starts_with("kinfit: --limits ")
   })
 }
+
+const held_half: [u8] = embed "golden/held-half.csv"
+
+test "a run whose heat is too far from the median is set aside, and isn't a repeat" with scenarios {
+  with_tool(() => {
+    write_file("half.csv", held_half)
+    write_file("slow.csv", held_slow)
+    write_file("fast.csv", held_fast)
+    notice = "half.csv is set aside: its heat, 199.605, is too far from the median, 399.21\n"
+    expect run_command("--baseline zero --heat-tolerance 10 half.csv slow.csv fast.csv")
+      == CommandResult {
+        exit_code: 1,
+        stdout: held_report.utf8_lossy().replace("\nRanking", "{notice}\nRanking"),
+        stderr: "kinfit: {notice}",
+      }
+  })
+}
+
+test "heats on the limit are kept, and the others are reported in the files' order" with scenarios {
+  with_tool(() => {
+    write_file("a.csv", header + "0,100,0\n6,160,-2.25\n12,220,0\n")
+    write_file("b.csv", header + "0,100,0\n6,160,-2.75\n12,220,0\n")
+    write_file("c.csv", header + "0,100,0\n3,160,-3\n6,220,0\n")
+    write_file("d.csv", header + "0,100,0\n3,160,-8\n6,220,0\n")
+    low = "c.csv is set aside: its heat, -540, is too far from the median, -900"
+    high = "d.csv is set aside: its heat, -1440, is too far from the median, -900"
+    repeat = "the heating rate 10 K/min is repeated, in a.csv and b.csv"
+    expect run_command("--baseline zero --heat-tolerance 10 a.csv b.csv c.csv d.csv")
+      == refused([low, high, repeat])
+
+    // A run that fails a check of its own has no part in the median.
+    write_file("cut.csv", header + "0,100,0\n3,160,-90\n6,220,-80\n")
+    expect run_command("--baseline zero --heat-tolerance 10 d.csv cut.csv a.csv c.csv b.csv")
+      == refused([high, "cut.csv is set aside: line 4: {cut_off}", low, repeat])
+  })
+}
+
+test "a heat tolerance has to be a number above 0" with scenarios {
+  with_tool(() => {
+    outcome = run_command("-b zero slow fast --heat-tolerance {each("0", "-5", "nan", "5%", "")}")
+    expect outcome.exit_code == 2 and outcome.stdout == ""
+    expect outcome.stderr.starts_with("kinfit: --heat-tolerance")
+  })
+}

@@ -23,8 +23,12 @@ pub type Rejection =
   | conversion_decreases(line: Int, amount: F64)
   | conversion_above_one(line: Int, amount: F64)
   | off_baseline(line: Int)
+  | stray_heat(heat: F64, median: F64)
 
 fn rounded(number: F64) -> Text { printf.format_double(number, 'g', 3) }
+
+// Prints a heat or a parameter, here and in the report's tables.
+pub fn value_text(value: F64) -> Text { printf.format_double(value, 'g', 6) }
 
 pub fn Rejection.message(self) -> Text {
   match self {
@@ -51,6 +55,8 @@ pub fn Rejection.message(self) -> Text {
     :conversion_above_one(line, amount) =>
       "line {line}: the conversion goes above one, by {rounded(amount)}"
     :off_baseline(line) => "line {line}: the curve is off its baseline, so the peak may be cut off"
+    :stray_heat(heat, median) =>
+      "its heat, {value_text(heat)}, is too far from the median, {value_text(median)}"
   }
 }
 

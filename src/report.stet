@@ -3,7 +3,7 @@ import printf
 import unicode { Align }
 import ./fit { Estimate, Fit, root_mean_square }
 import ./ranking { Ranking, score }
-import ./rejection { Rejection }
+import ./rejection { Rejection, value_text }
 import ./run { Run }
 import ./series { Series, rate_text }
 
@@ -18,9 +18,6 @@ fn columns(heading: List<Text>, rows: [List<Text>], words: [Int]) -> Text {
   alignments = List.filled_by(heading.size, i => if words.has(i) { Align.left } else { :right })
   unicode.format_table(List.filled(1, heading) + rows, alignments)
 }
-
-// Prints a heat or a parameter.
-fn value_text(value: F64) -> Text { printf.format_double(value, 'g', 6) }
 
 fn run_row(run: Run) -> List<Text> {
   from = run.points[0].kelvin.to_fixed(2)
