@@ -40,7 +40,7 @@ pub fn Limits.new(text: Str) -> Limits {
   if not (to > 0.0) { fail Mistake.not_above_absolute_zero(high) }
 
   // One temperature that's written in both units may differ from itself by rounding.
-  if not (from + rounding_kelvins < to) { fail Mistake.out_of_order(text) }
+  if not (from < to and to - from > rounding_kelvins) { fail Mistake.out_of_order(text) }
   Limits { from, to }
 }
 
@@ -101,13 +101,17 @@ pub fn Limits.window(self, samples: [Sample]) -> [Sample] {
     }
   }
 
-  var beginning: Int? = none
-  for i, sample in samples {
-    if beginning is some(first) and sample.kelvin >= @to - rounding_kelvins {
-      return samples[first..i + 1]
-    }
+  cold = @from + rounding_kelvins
+  hot = @to - rounding_kelvins
+  start = samples.find_where(row => row.kelvin <= cold) else fail Rejection.misses_limits
+  var first = start
+  for last in start + 1..samples.size {
+    invariant start <= first < last and samples[first].kelvin <= cold
+    invariant every i in first + 1..last { not (samples[i].kelvin <= cold) }
+    invariant every i in start + 1..last { not (samples[i].kelvin >= hot) }
 
-    if sample.kelvin <= @from + rounding_kelvins { beginning = i }
+    if samples[last].kelvin >= hot { return samples[first..last + 1] }
+    if samples[last].kelvin <= cold { first = last }
   }
 
   fail Rejection.misses_limits

@@ -18,6 +18,8 @@ pub type HeatTolerance = F64 where it > 0.0, "has to be above 0"
 
 // Returns none if no run has passed.
 pub fn median_heat(outcomes: [Outcome]) -> F64? {
+  claim (result is not none) == any outcome in outcomes { outcome is :passed(_) }
+
   heats = outcomes
     .filter_map(outcome => if outcome is :passed(run) { run.heat } else { none })
     .sorted_by(heat => heat)
