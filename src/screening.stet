@@ -39,6 +39,11 @@ pub spec fn is_stray(heat: F64, outcomes: [Outcome], tolerance: HeatTolerance?) 
 }
 
 fn heat_fault(heat: F64, median: F64?, tolerance: HeatTolerance?) -> Rejection? {
+  // Under any ordinary tolerance, a peak that points the other way from the median is a fault.
+  claim if (median, tolerance) is (some(middle), some(percent)) and percent <= 99.0 {
+    if (heat < 0.0 and middle > 0.0) or (heat > 0.0 and middle < 0.0) { result is not none }
+  }
+
   (some(middle), some(percent)) = (median, tolerance) else return none
 
   // A ratio is right even for heats whose difference would overflow. The billionth is for rounding.
