@@ -18,3 +18,9 @@ done
 grep -q '^1\. F1: first order' out
 awk '/^E \(kJ/ { energy = $3; exit } END { exit !(energy > 74.99 && energy < 75.01) }' out
 test "$(sed '1,/^Residuals/d' out | wc -l)" -eq $((3 * rows + 1))
+
+# Every model is fitted again, to the rows between the limits. The heats are 400 J/g.
+"$PROGRAM" --baseline zero --all-rows --limits 30C:270C --heat-tolerance 1 2.csv 5.csv 10.csv > out
+grep -q '^1\. F1: first order' out
+test "$(awk '$1 ~ /csv$/ && $6 > 399.5 && $6 < 400.5' out | wc -l)" -eq 3
+test "$(sed '1,/^Residuals/d' out | wc -l)" -eq $((3 * (rows * 4 / 5 + 1) + 1))
