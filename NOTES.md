@@ -5,7 +5,7 @@ None.
 
 ## Rules that must always hold
 1. A run whose conversion ever decreases or goes above one never reaches a fit.
-2. No row is skipped in reading a file. A missing or non-numeric field rejects its run, with the line's number, even outside the window.
+2. No row after a file's preamble is skipped in reading it. A missing or non-numeric field rejects its run, with the line's number, even outside the window.
 3. A fit uses at least two heating rates, all positive and distinct. A repeated rate is refused by name.
 4. I'm told of every run that is set aside, and why, and the other runs are still fitted.
 5. Models are ranked by residual, and a tie goes to the model with fewer parameters.
@@ -18,6 +18,7 @@ None.
 12. Every fitted run's rate was measured on a ramp.
 13. A run with limits gives the same numbers as a file of just its window's rows, apart from line numbers.
 14. A run whose heat is outside the tolerance never reaches a fit.
+15. An export with its preamble skipped gives the same numbers as the same export without a preamble, apart from line numbers.
 
 ## Other rules that a user would notice
 - There is no tolerance for a decrease in the conversion. `--noise` leaves out the tails, and the rule is just as strict inside the peak.
@@ -34,6 +35,7 @@ None.
 - In the name of the time or temperature column, a digit anywhere after a `(`, `[` or `/` makes the unit unknown. Raised digits, those of other scripts and full-width brackets count too. Any other number is a label, as in `Temperature 1 (°C)`.
 - A header's words may be in any alphabet, so `µs` and `秒` are unknown units, and `ΔT` isn't `T`. `℃` is `°C`.
 - A file is UTF-8 or Latin-1, with decimal points. A decimal comma is non-numeric.
+- A preamble may hold any bytes, and doesn't decide the encoding of the rest, which may begin with a byte order mark. Its lines end with LF or CR LF, as the others do.
 - A temperature that misses one of the limits for the window, the heating rate or a linear baseline by no more than rounding (1e-9 K) is on it.
 - A limit's `C` or `K` is a capital, with no space before it. FROM has to be below TO by more than rounding (1e-9 K), so `0.2C:273.35K` is refused. Two `--limits` for the same runs are refused even if they agree.
 - A time that goes back, or a temperature that isn't above absolute zero, isn't a bad field, so it doesn't matter outside the window.
