@@ -99,6 +99,20 @@ fn read_numbers(fields: [Str], width: Size, line: Int) -> List<F64> {
   numbers
 }
 
+pub type LineCount = Int where it >= 0, "has to be 0 or more"
+
+// Returns what follows the first `skipped` lines. It takes bytes, so that a preamble in Latin-1
+// doesn't decide the encoding of the rest.
+pub fn after_preamble(contents: [u8], skipped: LineCount) -> [u8] {
+  var rest = contents
+  for _ in 0..skipped {
+    end = rest.find('\n') else return []
+    rest = rest[end + 1..]
+  }
+
+  rest
+}
+
 // Instruments often write their degree signs in Latin-1.
 pub fn decode(contents: [u8]) -> Text {
   if contents.utf8() is some(text) { text } else { Text.from_latin1(contents) }
@@ -204,12 +218,17 @@ fn table_of(lines: [Str]) -> List<Row> {
   var rows = rows_of(lines)
   if rows.is_empty() or has_no_number(rows[0]) { return rows }
 
-  preamble = lines[..rows[0].line - 1]
-  if preamble.find_last_where(text => columns.names_every_quantity(text)) is some(index) {
+  leading = lines[..rows[0].line - 1]
+  if leading.find_last_where(text => columns.names_every_quantity(text)) is some(index) {
     rows.insert(0, Row { line: index + 1, text: lines[index].trim_prefix("#") })
   }
 
   rows
+}
+
+// Gives the rows the file's own line numbers, if it has `skipped` lines before their text.
+fn renumbered(rows: [Row], skipped: LineCount) -> List<Row> {
+  rows.map(row => Row { ..row, line: skipped + row.line })
 }
 
 spec fn layout_of(first: Row, assumed: Units) -> Columns fails Rejection {
@@ -221,9 +240,9 @@ spec fn layout_of(first: Row, assumed: Units) -> Columns fails Rejection {
 }
 
 // The first row is a header if it has no number in it. It then has to name the columns, so a
-// spoiled row can't pass for one.
-pub fn parse(text: Str, assumed: Units) -> List<Sample> {
-  spec all_rows = table_of(text.lines())
+// spoiled row can't pass for one. In its file, the text comes after `skipped` lines.
+pub fn parse(text: Str, assumed: Units, skipped: LineCount = 0) -> List<Sample> {
+  spec all_rows = renumbered(table_of(text.lines()), skipped)
   spec data_rows = if all_rows.size > 0 and is_header(all_rows[0]) {
     all_rows[1..]
   } else {
@@ -243,7 +262,7 @@ pub fn parse(text: Str, assumed: Units) -> List<Sample> {
     names_first_bad_row(reason, data_rows, separator_of(all_rows[0].text), layout)
   }
 
-  rows = table_of(text.lines())
+  rows = renumbered(table_of(text.lines()), skipped)
   first = rows.first() else return []
   separator = separator_of(first.text)
   has_header = has_no_number(first)

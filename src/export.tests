@@ -153,3 +153,26 @@ test "only the last comment that names every quantity counts, and only for want 
   meant += [first_row] + after.map(_ => Text("")) + [last_row]
   expect outcome(written, assumed) == outcome(meant, assumed)
 }
+
+test "a preamble is its first lines, whatever is on them" {
+  contents = "Sample,resin\r\n\n# sealed\rpan\n0,20,0"
+  expect after_preamble(contents, 0) == contents.bytes
+  expect after_preamble(contents, 1) == "\n# sealed\rpan\n0,20,0".bytes
+  expect after_preamble(contents, 3) == "0,20,0".bytes
+  expect after_preamble(contents, each(4, 5, Int.max_value())).is_empty()
+  expect after_preamble(each("", "Run aborted", "Run aborted\n"), 1).is_empty()
+}
+
+test "any preamble is skipped, and nothing after it" (preamble: List<List<u8>>, rest: List<u8>) {
+  ending = each("\n", "\r\n")
+  lines = preamble.map(line => concat([line.replace("\n", ""), ending]))
+  expect after_preamble(concat([lines.join(""), rest]), preamble.size) == rest
+}
+
+test "rows and faults after a preamble have the file's line numbers" {
+  expect parse("t,T,q\n0,20,0\n\n1,30,0", Units {}, 4).map(sample => sample.line) == [6, 8]
+  expect parse("0,20,0\n1,,0", Units {}, 4) fails Rejection.missing_field(6, 2)
+  expect parse("\nPan,sealed", Units {}, 4) fails Rejection.missing_column(6, "time")
+  expect parse("# t,T (F),q\n0,20,0", Units {}, 4) fails Rejection.unknown_unit(5, "T (F)")
+  expect parse("", Units {}, Int.max_value()).is_empty()
+}
