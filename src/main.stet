@@ -3,7 +3,7 @@ import cli
 import io
 import system
 import ./columns { TemperatureUnit, TimeUnit, Units }
-import ./export
+import ./export { LineCount }
 import ./integrate { Baseline, Noise }
 import ./limits { Choice }
 import ./ranking
@@ -21,6 +21,7 @@ data Options {
   limits: List<Text>,  // integrate between these, as in -20C:493.15K, in every run or in one FILE
   // set aside a run whose heat is further than this from the median
   heat_tolerance: HeatTolerance?,
+  skip_lines: LineCount = 0,  // the first N lines of every file are a preamble, and aren't read
   time_unit: TimeUnit = :min,  // for a file whose header doesn't say
   temperature_unit: TemperatureUnit = :celsius,  // for a file whose header doesn't say
   all_rows: Bool,  // print the residuals of every row, and not just of each tenth of conversion
@@ -34,6 +35,7 @@ Options is cli.Cli {
   noise as "--noise PERCENT",
   limits as "--limits [FILE=]FROM:TO",
   heat_tolerance as "--heat-tolerance PERCENT",
+  skip_lines as "--skip-lines N",
   time_unit as "--time-unit",
   temperature_unit as "--temperature-unit"
 }
@@ -42,9 +44,15 @@ fn load(file: cli.File, options: Options, choice: Choice) -> Run {
   claim before io.read(path, _) { path == file.path() }
   claim if succeeds { result.name == file.text() }
 
-  // The whole file is read first. From there on, its window is the run.
-  claim before export.decode(bytes) { last io.read returned stored and bytes == stored }
-  claim before export.parse(text, _) { last export.decode returned whole and text == whole }
+  // All that follows the preamble is read first. From there on, its window is the run.
+  claim before export.decode(bytes) {
+    last io.read returned stored and bytes == export.after_preamble(stored, options.skip_lines)
+  }
+
+  claim before export.parse(text, _, skipped) {
+    last export.decode returned whole and text == whole and skipped == options.skip_lines
+  }
+
   claim before Run.new(_, samples, _, _) {
     last export.parse returned all and match choice.limits_of(file.text()) {
       some(limits) => limits.window(all) returns window and identical(samples, window)
@@ -56,7 +64,8 @@ fn load(file: cli.File, options: Options, choice: Choice) -> Run {
 
   contents = io.read(file.path()) catch e { fail Rejection.unreadable("{e.reason}") }
   units = Units { time: options.time_unit, temperature: options.temperature_unit }
-  rows = export.parse(export.decode(contents), units)
+  text = export.decode(export.after_preamble(contents, options.skip_lines))
+  rows = export.parse(text, units, options.skip_lines)
   used = if choice.limits_of(file.text()) is some(limits) { limits.window(rows) } else { rows[..] }
   Run(file.text(), used, options.baseline, options.noise)
 }

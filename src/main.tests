@@ -561,3 +561,115 @@ test "a heat tolerance has to be a number above 0" with scenarios {
     expect outcome.stderr.starts_with("kinfit: --heat-tolerance")
   })
 }
+
+const instrument_slow: [u8] = embed "../examples/instrument-5.txt"
+const instrument_fast: [u8] = embed "../examples/instrument-20.txt"
+const instrument_report: [u8] = embed "golden/instrument-report.txt"
+
+test "an instrument's exports are fitted within limits, after their preambles" with scenarios {
+  with_tool(() => {
+    write_file("slow.txt", instrument_slow)
+    write_file("fast.txt", instrument_fast)
+    limits = "--limits 60C:240C --limits slow.txt=62C:223C"
+    expect run_command("--skip-lines 5 -b linear --noise 1 {limits} slow.txt fast.txt")
+      == CommandResult { exit_code: 0, stdout: instrument_report.utf8_lossy() }
+  })
+}
+
+// Runs the command on two files that hold just this.
+fn run_pair(options: Str, first: [u8], second: [u8]) -> CommandResult {
+  write_file("a.csv", first)
+  write_file("b.csv", second)
+  run_command("{options} -b zero a.csv b.csv")
+}
+
+fn both_at_ten() -> CommandResult {
+  refused(["the heating rate 10 K/min is repeated, in a.csv and b.csv"])
+}
+
+const rows_in_seconds = "0,100,0\n120,120,1\n240,140,4\n360,160,6\n480,180,2\n600,200,0\n"
+const slower_rows = "0,100,0\n4,120,1\n8,140,4\n12,160,6\n16,180,2\n20,200,0\n"
+const sample_lines = "Sample,resin\nSample mass,5.2,mg\n"
+
+test "a preamble counts blank lines and comments, and doesn't decide the separator" with scenarios {
+  with_tool(() => {
+    first = "Sample\tresin\n\n# first batch\nSample mass,5.2,mg\n{header}{plain_rows}"
+    second = "Sample;resin\nPan;sealed\n\nSample mass,4.9,mg\n{plain_rows}"
+    expect run_pair("--skip-lines 4", first, second) == both_at_ten()
+  })
+}
+
+test "a header with its units on a second line can be skipped" with scenarios {
+  with_tool(() => {
+    preamble = "Sample\tresin\nTime\tTemperature\tHeat Flow\ns\t°C\tW/g\n"
+    contents = preamble + rows_in_seconds.replace(",", "\t")
+    expect run_pair("--skip-lines 3 --time-unit s", contents, contents) == both_at_ten()
+  })
+}
+
+test "a comment is only read as the header if it comes after the preamble" with scenarios {
+  with_tool(() => {
+    comment = "# Time (s),Temperature (°C),Heat Flow (W/g)\n"
+    first = "Sample,resin\n{comment}{plain_rows}"
+    second = "Sample,resin\nPan,sealed\n{comment}{rows_in_seconds}"
+    expect run_pair("--skip-lines 2", first, second) == both_at_ten()
+  })
+}
+
+test "a bad field after a preamble is named by the file's line" with scenarios {
+  with_tool(() => {
+    spoiled = sample_lines + header + plain_rows.replace("140,4", "140,n/a")
+    expect run_pair("--skip-lines 2", spoiled, sample_lines + header + slower_rows)
+      == set_aside("a.csv", `line 6: field 3 isn't a number: "n/a"`)
+  })
+}
+
+test "a preamble that's longer than --skip-lines sets its run aside" with scenarios {
+  with_tool(() => {
+    first = "Sample,resin\nPan,sealed\n{header}{plain_rows}"
+    expect run_pair("--skip-lines 1", first, "Sample,resin\n{header}{slower_rows}")
+      == set_aside("a.csv", "line 2: the header names no time column")
+  })
+}
+
+test "a file with nothing after its preamble is set aside, as an empty one is" with scenarios {
+  contents = each("Run aborted\n", "", "Sample,resin\nRun aborted", sample_lines)
+  with_tool(() => {
+    expect run_pair("--skip-lines 2", contents, sample_lines + header + plain_rows)
+      == set_aside("a.csv", "it has fewer than 3 rows")
+  })
+}
+
+test "a preamble doesn't decide the encoding, and a byte order mark may follow it" with scenarios {
+  mark = each("", "\u{feff}")
+  with_tool(() => {
+    in_latin1 = concat(["Mass,5200,", [0xb5], "g\n"])
+    first = concat([in_latin1, "{mark}Time (s),Température (℃),DSC\n{rows_in_seconds}"])
+    expect run_pair("--skip-lines 1", first, "\u{feff}Mass,5200,µg\n{mark}{plain_rows}")
+      == both_at_ten()
+  })
+}
+
+// Blank lines stand in for the preamble, so the line numbers are the same too.
+test "a skipped preamble changes nothing but line numbers" (lines: List<List<u8>>) with scenarios {
+  head = each("", header, "# {header}")
+  preamble = lines.map(line => concat([line.replace("\n", ""), "\n"])).join("")
+  blanks = "\n".repeat(lines.size)
+  (first, second) = (head + plain_rows, head + slower_rows)
+  with_tool(() => {
+    without = run_pair("--all-rows", blanks + first, blanks + second)
+    expect without.exit_code == 0
+
+    options = "--all-rows --skip-lines {lines.size}"
+    expect run_pair(options, concat([preamble, first]), concat([preamble, second])) == without
+  })
+}
+
+test "--skip-lines has to be a whole number, 0 or more" with scenarios {
+  count = each("-1", "1.5", "1e1", "two", "")
+  with_tool(() => {
+    outcome = run_command("-b zero slow fast --skip-lines {count}")
+    expect outcome.exit_code == 2 and outcome.stdout == ""
+    expect outcome.stderr.starts_with("kinfit: --skip-lines")
+  })
+}
