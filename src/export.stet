@@ -101,9 +101,24 @@ fn read_numbers(fields: [Str], width: Size, line: Int) -> List<F64> {
 
 pub type LineCount = Int where it >= 0, "has to be 0 or more"
 
+spec fn line_ends(bytes: [u8]) -> Int { bytes.count(byte => byte == '\n') }
+
 // Returns what follows the first `skipped` lines. It takes bytes, so that a preamble in Latin-1
 // doesn't decide the encoding of the rest.
 pub fn after_preamble(contents: [u8], skipped: LineCount) -> [u8] {
+  spec start = contents.size - result.size
+
+  // Only the beginning is cut off, and without a preamble nothing is.
+  claim start >= 0 and result == contents[start..]
+  claim if skipped == 0 { result == contents }
+
+  // What's cut off is just that many whole lines, or else all of a file that has fewer.
+  claim if line_ends(contents) >= skipped {
+    line_ends(contents[..start]) == skipped and (start == 0 or contents[start - 1] == '\n')
+  } else {
+    result.is_empty()
+  }
+
   var rest = contents
   for _ in 0..skipped {
     end = rest.find('\n') else return []
@@ -111,6 +126,14 @@ pub fn after_preamble(contents: [u8], skipped: LineCount) -> [u8] {
   }
 
   rest
+}
+
+// Whatever a preamble says, none of it is read, and nothing after it is lost.
+pub proof fn preamble_leaves_no_trace(preamble: [u8], rest: [u8], skipped: LineCount) {
+  require preamble.size + rest.size <= Size.max_items()
+  require line_ends(preamble) == skipped
+  require preamble.is_empty() or preamble[preamble.size - 1] == '\n'
+  claim after_preamble(preamble + rest, skipped) == rest
 }
 
 // Instruments often write their degree signs in Latin-1.
@@ -228,6 +251,11 @@ fn table_of(lines: [Str]) -> List<Row> {
 
 // Gives the rows the file's own line numbers, if it has `skipped` lines before their text.
 fn renumbered(rows: [Row], skipped: LineCount) -> List<Row> {
+  claim result.size == rows.size
+  claim every i, row in rows {
+    result[i].line == skipped + row.line and result[i].text == row.text
+  }
+
   rows.map(row => Row { ..row, line: skipped + row.line })
 }
 
