@@ -36,6 +36,7 @@ None.
 - A header's words may be in any alphabet, so `µs` and `秒` are unknown units, and `ΔT` isn't `T`. `℃` is `°C`.
 - A file is UTF-8 or Latin-1, with decimal points. A decimal comma is non-numeric.
 - A preamble may hold any bytes, and doesn't decide the encoding of the rest, which may begin with a byte order mark. Its lines end with LF or CR LF, as the others do.
+- `--skip-lines` takes decimal digits, with or without a sign, so `5.0` and `1e1` are refused. So is a number that doesn't fit in 64 bits, as out of range.
 - A temperature that misses one of the limits for the window, the heating rate or a linear baseline by no more than rounding (1e-9 K) is on it.
 - A limit's `C` or `K` is a capital, with no space before it. FROM has to be below TO by more than rounding (1e-9 K), so `0.2C:273.35K` is refused. Two `--limits` for the same runs are refused even if they agree.
 - A time that goes back, or a temperature that isn't above absolute zero, isn't a bad field, so it doesn't matter outside the window.

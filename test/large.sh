@@ -24,3 +24,15 @@ test "$(sed '1,/^Residuals/d' out | wc -l)" -eq $((3 * rows + 1))
 grep -q '^1\. F1: first order' out
 test "$(awk '$1 ~ /csv$/ && $6 > 399.5 && $6 < 400.5' out | wc -l)" -eq 3
 test "$(sed '1,/^Residuals/d' out | wc -l)" -eq $((3 * (rows * 4 / 5 + 1) + 1))
+
+# A preamble that's as long as the curve moves each residual's line, and changes nothing else.
+for rate in 2 5 10; do
+  awk '{ print "Segment;" NR ";of the method" }' $rate.csv | cat - $rate.csv > export
+  mv export $rate.csv
+done
+
+"$PROGRAM" --skip-lines "$rows" --baseline zero --all-rows --limits 30C:270C --heat-tolerance 1 \
+  2.csv 5.csv 10.csv > skipped
+moved_by() { awk -v by="$1" 'in_rows { $2 += by } $2 == "line" { in_rows = 1 } { $1 = $1; print }'; }
+moved_by "$rows" < out > expected
+moved_by 0 < skipped | cmp - expected

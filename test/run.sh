@@ -1,10 +1,10 @@
 #!/bin/sh
 # Runs the built program, $PROGRAM, on the example curves. They were simulated with E = 68 kJ/mol,
 # ln A = 12 and f(a) = (1 + 12 a^0.7) (1-a)^1.3, on a sloping baseline. The resin ones
-# have noise, and the raw ones need limits.
+# have noise, the raw ones need limits, and the instrument's have a preamble too.
 set -e
 
-cp "$(dirname "$0")"/../examples/*.csv .
+cp "$(dirname "$0")"/../examples/* .
 
 # Runs the program, saves what it prints in the files out and err, and checks its exit code.
 expect_exit() {
@@ -59,6 +59,14 @@ expect_text err 'the heating rate 5 K/min is repeated, in resin-5.csv and again.
 # README.md's example of limits.
 expect_exit 2 --baseline linear --noise 1 raw-*.csv
 expect_exit 0 --baseline linear --noise 1 --limits 60C:240C --limits raw-5.csv=62C:223C raw-*.csv
+expect_text out '1. Cnm: autocatalytic'
+expect_true_energy
+
+# README.md's example of a preamble.
+limits='--limits 60C:240C --limits instrument-5.txt=62C:223C'
+expect_exit 2 --baseline linear --noise 1 $limits instrument-*.txt
+expect_text err 'instrument-5.txt is set aside: line 1: the header names no time column'
+expect_exit 0 --skip-lines 5 --baseline linear --noise 1 $limits instrument-*.txt
 expect_text out '1. Cnm: autocatalytic'
 expect_true_energy
 
