@@ -176,3 +176,12 @@ test "rows and faults after a preamble have the file's line numbers" {
   expect parse("# t,T (F),q\n0,20,0", Units {}, 4) fails Rejection.unknown_unit(5, "T (F)")
   expect parse("", Units {}, Int.max_value()).is_empty()
 }
+
+test "no preamble changes a sample, but for its line" (lines: List<List<u8>>) {
+  head = each("", "DSC,Time (s),Temperature (℃)\n", "# T (K),t,q\n")
+  text = "{head}0,100,0\n\n2,120,1\n"
+  preamble = lines.map(line => concat([line.replace("\n", ""), "\n"])).join("")
+  rest = decode(after_preamble(concat([preamble, text]), lines.size))
+  expect parse(rest, Units {}, lines.size)
+    == read_rows(text).map(sample => Sample { ..sample, line: sample.line + lines.size })
+}

@@ -651,17 +651,17 @@ test "a preamble doesn't decide the encoding, and a byte order mark may follow i
 }
 
 // Blank lines stand in for the preamble, so the line numbers are the same too.
-test "a skipped preamble changes nothing but line numbers" (lines: List<List<u8>>) with scenarios {
+test "a skipped preamble changes nothing in the report but line numbers" with scenarios {
   head = each("", header, "# {header}")
-  preamble = lines.map(line => concat([line.replace("\n", ""), "\n"])).join("")
-  blanks = "\n".repeat(lines.size)
+  preamble = each("", "\r\n", "# t (s)\tT (K)\tq\n", "q;T;t\n1;2;3\n", header + plain_rows)
+  count = preamble.count("\n")
   (first, second) = (head + plain_rows, head + slower_rows)
   with_tool(() => {
+    blanks = "\n".repeat(count)
     without = run_pair("--all-rows", blanks + first, blanks + second)
     expect without.exit_code == 0
-
-    options = "--all-rows --skip-lines {lines.size}"
-    expect run_pair(options, concat([preamble, first]), concat([preamble, second])) == without
+    expect run_pair("--all-rows --skip-lines {count}", preamble + first, preamble + second)
+      == without
   })
 }
 
