@@ -1,5 +1,82 @@
 # Reviews
 
+## 2027-01-07, of 4fe8e72
+
+One more bug. The code is that of the review below, so its bug is still there too.
+
+### Bug: `--noise` doesn't leave out a tail that's on the same side of the baseline as the peak
+
+These are curves of the model A3, with E = 150 kJ/mol, ln A = 31.62 and a heat of 400 J/g. Each sits
+above its baseline by under 0.4% of its peak's height:
+
+    for rate in 2 5 10 20; do awk -v r=$rate 'BEGIN { print "Time,Temp,DSC"
+      for (c = 25; c <= 300; c += 0.25) {
+        k = exp(31.62 - 150 / (8.314462618e-3 * (c + 273.15)))
+        if (c > 25) g += (k + last) / 2 * 15 / r
+        last = k; q = 1200 * k * g^2 * exp(-g^3) + 0.002 * r
+        printf "%.6f,%.2f,%.6f\n", (c - 25) / r, c, q
+      } }' > $rate.csv; done
+
+    tmp/main -b zero --noise 1 --all-rows 2.csv 5.csv 10.csv 20.csv
+
+**The right answer** has no heat in the tails. README.md and `--help` say that `--noise` leaves out
+tails that stay within that percentage of the peak's height, and these are well within 1%. NOTES.md
+says that their rows have a conversion of 0 or 1. The table's first row is what the program gives
+once the rows within 1% have been set to 0 by hand.
+
+**What the program did.** It left out nothing: `--noise` 0, 1 and 50 give the same report, byte for
+byte. It exits with 0, and the first fit isn't marked. At 150 °C, which is 57 K below its peak,
+2.csv has a conversion of 0.035. `--heat-tolerance 2` doesn't notice, since the heats agree.
+
+| | Heat | Ranked first | Its E | Its ln A | Its residual | A3's rank |
+|-|-|-|-|-|-|-|
+| Tails set to 0 | 403 | Am, m = 2.98 | 150.03 | 31.63 | 0.0003 | 2 |
+| `--noise 1` | **433** | **Cnm** | 150.3 | **30.52** | 0.0205 | **6** |
+
+So nucleation-growth is reported as autocatalysis, with 8% too much heat. The other baselines do it
+too, on the same curves without the `0.002 * r`:
+
+- `-b linear --noise 1`, with a baseline that bows up by that much in the middle: the heat is 422,
+  and Cnm is first.
+- `-b flat --noise 1 5.csv 10.csv`, with just the first row of 10.csv low by 0.02, or 0.36% of its
+  peak: that run's heat is 433, and Cnm is first, with **E = 155.2 ± 1.0**.
+
+A test, "noise in the tails is left out, and the peak keeps its feet", keeps one such row on each
+side. But here the first foot is about 160 K long, and neither README.md nor NOTES.md says that feet
+are kept. Tails that are as far off on the other side of the baseline are left out.
+
+### For the owner to decide
+
+These are the resin examples again, whose E is 68, at 5 and 20 K/min with `--baseline linear
+--noise 1`. The first three exit with 0, and the first fit isn't marked.
+
+1. **One stray heat flow can spoil E, and a poor fit isn't marked.** With 5 in place of -0.1095 at
+   100 °C in resin-5.csv, E is 58.7. With 50, SB is first, with 22.6 and a residual of 0.066. Only
+   the heats and the residual show it.
+2. **A remark can displace a header that's in a comment.** In seconds and kelvins, under
+   `# Time (s),Temp (K),DSC` and then `# columns are time, temperature, DSC`, E is 185.9.
+3. **Some names are misread, and not refused.** `Time (milli-seconds)` is read as seconds, and
+   `Time (″)` as minutes. `1/T` and `ln T` are read as the temperature in °C.
+4. **A comma inside quotes splits a name.** So the valid CSV header `"Time, s","Temp, K","Heat flow,
+   mW"` sets the run aside, and the reason blames a sound row: "line 2: field 4 is missing".
+
+### What else I tried
+
+- 286 noiseless reactions from a separate simulator, over wider ranges than the tests': E from 40 to
+  600, n from 0.3, m of SB up to 0.97, and K up to 9e6. All but 21 gave back their parameters. Four
+  are Cnm with so large a K that SB ties with it. The other 17 have an infinite rate at a = 0, and
+  were set aside for starting off the baseline.
+- 300 series with white noise of 0.1%, under all three baselines. E was always within 0.6%. A model
+  with more parameters often won, as NOTES.md allows.
+- The residuals, standard errors and correlations of Fn, Am, Cn, SB and Cnm, which match those from
+  that simulator and finite differences.
+- A modulated ramp, a 10-hour hold before it, a reaction that ends in a hold, a cooling, Unix and
+  negative times, rows 10 K apart, coarsely rounded columns, and a repeat that heats itself by 8 K.
+- 60 random limits, whose fits and heats match those of trimmed files given in the other order.
+- 20 odd fields, such as `nan`, `1e999` and `0x10`, about 35 more headers, byte order marks, heat
+  flows from 1e-310 to 1e200, and odd values of `--noise`. Nothing panicked.
+- Size: 297,000 noisy rows in four runs took 13 s, with a fit that doesn't converge.
+
 ## 2027-01-07, of ae88c41
 
 One bug. `--skip-lines` does what its ticket asks.
