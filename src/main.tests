@@ -673,3 +673,20 @@ test "--skip-lines has to be a whole number, 0 or more" with scenarios {
     expect outcome.stderr.starts_with("kinfit: --skip-lines")
   })
 }
+
+const foot_slow: [u8] = embed "golden/foot-slow.csv"
+const foot_fast: [u8] = embed "golden/foot-fast.csv"
+
+// These are curves of A3, with E = 70 and ln A = 14.58. Am is A3 if its m is 3.
+test "curves that begin at the foot of their peak give back their triplet" with scenarios {
+  with_tool(() => {
+    outcome = run_pair("", foot_slow, foot_fast)
+    expect outcome.exit_code == 0
+
+    best = outcome.stdout.split_text("\n\n")[2].lines()
+    values = best[2..5].map(line => line.words().filter_map(word => word.to_float())[0])
+    expect best[0].starts_with("1. A3:")
+      or (best[0].starts_with("1. Am:") and values[2].is_near(3.0, 0.05))
+    expect values[0].is_near(70.0, 0.3) and values[1].is_near(14.58, 0.1)
+  })
+}
