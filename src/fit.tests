@@ -22,7 +22,7 @@ fn example_of(model: Model, n: F64, m: F64, k: F64) -> (Mechanism, List<F64>) {
 }
 
 // The reactions span resins and propellants, and peak between about 400 and 600 K.
-test "each model recovers the parameters that made its curves" {
+test "each model recovers the parameters that made its curves, wherever they begin" {
   model = each(Model.all)
   var rng = random.stream(each(0..60), Int(model))
   energy = 60.0 + 140.0 * rng.float()
@@ -30,7 +30,9 @@ test "each model recovers the parameters that made its curves" {
   n = 0.7 + 1.5 * rng.float()
   (mechanism, shape) = example_of(model, n, 0.1 + 0.6 * rng.float(), 3.0 + 40.0 * rng.float())
 
-  fit = fitted(model, Reaction { energy, ln_prefactor, mechanism }.series())
+  // A run may begin cold, or anywhere up to 5% of its peak's height.
+  foot = each(0.0, 0.05 * rng.float().powi(2))
+  fit = fitted(model, Reaction { energy, ln_prefactor, mechanism }.series(foot: foot))
   expect fit.has_converged and fit.rms_residual < 1e-3
   expect fit.estimates[0].value.is_near(energy, 0.002 * energy)
   expect fit.estimates[1].value.is_near(ln_prefactor, 0.1)

@@ -113,9 +113,18 @@ pub fn Reaction.heat(self, rate: F64, spacing: F64 = 1.0) -> Simulated {
   out
 }
 
-pub fn Reaction.series(self, spacing: F64 = 1.0) -> Series {
+// Cuts off the rows before the last that's within this share of the peak's height, on its way up.
+fn from_foot(samples: [Sample], share: F64) -> [Sample] {
+  peak = samples.map(row => row.heat_flow).max() else panic("a curve has rows")
+  rising = samples.find_where(row => row.heat_flow > share * peak) else panic("a row is the peak")
+  samples[max(rising - 1, 0)..]
+}
+
+// Each run begins where its heat flow is `foot` of its peak's height.
+pub fn Reaction.series(self, spacing: F64 = 1.0, foot: F64 = 0.0) -> Series {
   runs = [2.0, 5.0, 20.0].map(rate => {
-    Run("{rate}", @heat(rate, spacing).samples, :zero) catch _ { panic("the run is sound") }
+    samples = from_foot(@heat(rate, spacing).samples, foot)
+    Run("{rate}", samples, :zero) catch _ { panic("the run is sound") }
   })
 
   Series(runs) catch _ { panic("the rates differ") }
