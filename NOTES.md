@@ -1,7 +1,7 @@
 # Notes
 
 ## Open questions about the spec
-None.
+- Should a flat or linear baseline allow for a foot? Both go through the first row, so a run that begins at the foot of its peak loses that much heat flow, and the wrong model can still win. For now the baselines are unchanged, rule 6 is about the curve that's left once its baseline is subtracted, and README.md warns of it.
 
 ## Rules that must always hold
 1. A run whose conversion ever decreases or goes above one never reaches a fit.
@@ -9,7 +9,7 @@ None.
 3. A fit uses at least two heating rates, all positive and distinct. A repeated rate is refused by name.
 4. I'm told of every run that is set aside, and why, and the other runs are still fitted.
 5. Models are ranked by residual, and a tie goes to the model with fewer parameters.
-6. Curves that follow one of the models give me back its parameters, by exact derivatives.
+6. Curves that follow one of the models give me back its parameters, by exact derivatives, also from the foot of the peak.
 7. However long I hold the sample before or after a straight ramp, its rate is the same, if its rows are at most 5% of the span apart.
 8. Two runs with the same ramp are refused by name, whatever their holds before and after it, if their rows are at most 5% of the span apart.
 9. The order of the files doesn't affect the fits.
@@ -47,4 +47,5 @@ None.
 - Every row has the same weight, so a run with more rows counts for more.
 - Models that tie on both residual and number of parameters come in a fixed order.
 - A prefactor above about 1e308 or below about 1e-308 is printed as a power of e, as in `exp(836.06)`.
+- Heating from cold begins at absolute zero. A negative E would have finished the reaction there, so for such a fit the rate constant before the run is taken to be the first row's.
 - Parameters aren't held to a physical range. A fit that didn't converge, or whose E isn't positive, is marked, and is still ranked by its residual.

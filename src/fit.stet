@@ -38,7 +38,7 @@ fn residuals_of(curve: MasterCurve<F64>, values: Values<F64>, series: Series) ->
   claim has_one_for_each_point(result, series)
 
   series.runs.map(run => {
-    predicted = curve.conversions(values, run.points)
+    predicted = curve.conversions(values, run)
     List.filled_by(predicted.size, i => run.points[i].conversion - predicted[i])
   })
 }
@@ -46,7 +46,7 @@ fn residuals_of(curve: MasterCurve<F64>, values: Values<F64>, series: Series) ->
 fn overall_rms(residuals: [List<F64>]) -> F64 { root_mean_square(residuals.flat_map(run => run)) }
 
 // Returns the position of the first point that's at least half converted. It's never the run's
-// first point, which has had no exposure to scale a guess by.
+// first point.
 fn halfway(run: Run) -> Int {
   claim never panics
   claim 0 < result < run.points.size
@@ -61,7 +61,8 @@ fn ln_prefactor_for(run: Run, curve: MasterCurve<F64>, model: Model, energy: F64
 
   // This makes the rate constant 1 at that point, so that the exposure doesn't underflow.
   trial = energy / (predict.gas_constant * run.points[half].kelvin)
-  exposures = predict.exposures(starting_shape(model).values(energy, trial), run.points[..half + 1])
+  values = starting_shape(model).values(energy, trial)
+  exposures = predict.exposures(values, run.points[..half + 1], run.rate)
   trial + (curve.exposure_at_half() / exposures[half]).ln()
 }
 
@@ -100,7 +101,7 @@ fn linearize(model: Model, fitted: [F64], series: Series) -> Linearized? {
     invariant sums.count == series.runs[..done].sum(added => added.points.size)
 
     spec earlier = sums.count
-    for i, predicted in curve.conversions(values, run.points) {
+    for i, predicted in curve.conversions(values, run) {
       invariant sums.count == earlier + i
 
       for j, parameter in parameters { derivatives[j] = predicted.d[Int(parameter)] }

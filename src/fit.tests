@@ -30,9 +30,10 @@ test "each model recovers the parameters that made its curves, wherever they beg
   n = 0.7 + 1.5 * rng.float()
   (mechanism, shape) = example_of(model, n, 0.1 + 0.6 * rng.float(), 3.0 + 40.0 * rng.float())
 
-  // A run may begin cold, or anywhere up to 5% of its peak's height.
-  foot = each(0.0, 0.05 * rng.float().powi(2))
-  fit = fitted(model, Reaction { energy, ln_prefactor, mechanism }.series(foot: foot))
+  // A run may begin cold, or anywhere up to 5% of its peak's height. It's then nearly all peak,
+  // so it needs closer rows to keep the trapezoid rule's error within the residual.
+  (spacing, foot) = each((1.0, 0.0), (0.5, 0.05 * rng.float().powi(2)))
+  fit = fitted(model, Reaction { energy, ln_prefactor, mechanism }.series(spacing, foot))
   expect fit.has_converged and fit.rms_residual < 1e-3
   expect fit.estimates[0].value.is_near(energy, 0.002 * energy)
   expect fit.estimates[1].value.is_near(ln_prefactor, 0.1)
@@ -86,8 +87,9 @@ fn slopes(here: [F64], moved: [F64]) -> List<F64> {
 
 fn first_order_residuals(series: Series, energy: F64, ln_prefactor: F64) -> List<F64> {
   series.runs.flat_map(run => {
-    exposures = predict.exposures(Values { all: [energy, ln_prefactor, 0.0, 0.0, 0.0] }, run.points)
-    List.filled_by(exposures.size, i => run.points[i].conversion - 1.0 + (-exposures[i]).exp())
+    values = Values { all: [energy, ln_prefactor, 0.0, 0.0, 0.0] }
+    totals = predict.exposures(values, run.points, run.rate)
+    List.filled_by(totals.size, i => run.points[i].conversion - 1.0 + (totals[0] - totals[i]).exp())
   })
 }
 

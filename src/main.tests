@@ -576,6 +576,12 @@ test "an instrument's exports are fitted within limits, after their preambles" w
   })
 }
 
+test "the reports that are compared whole have Cnm first, with E near 68" {
+  best = each(held_report, raw_report, instrument_report).utf8_lossy().split_text("\n\n")[2].lines()
+  expect best[0].starts_with("1. Cnm:")
+  expect best[2].words().filter_map(word => word.to_float())[0].is_near(68.0, 0.5)
+}
+
 // Runs the command on two files that hold just this.
 fn run_pair(options: Str, first: [u8], second: [u8]) -> CommandResult {
   write_file("a.csv", first)

@@ -6,18 +6,21 @@
 // when a trial's parameters make the reaction very fast.
 import extra/dual { Elementary }
 import ./models { Family, Values }
-import ./run { Point }
+import ./run { Point, Run }
 
 pub const gas_constant = 8.31446261815324e-3  // kJ/(mol K)
 
-// Returns the exposure at each point, by Simpson's rule along the measured temperatures.
-pub fn exposures<T: Elementary>(values: Values<T>, points: [Point]) -> List<T> {
+// Returns the exposure at each point. The sample is taken to have been heated from cold to the
+// first, at the run's rate. From there it's Simpson's rule along the measured temperatures.
+pub fn exposures<T: Elementary>(values: Values<T>, points: [Point], heating_rate: F64) -> List<T> {
   claim result.size == points.size
 
   var totals = List<T>(), total = T(0.0), earlier = T(0.0)
   for i, point in points {
     rate = rate_constant(values, point.kelvin)
-    if i > 0 {
+    if i == 0 {
+      total = exposure_from_cold(values, point.kelvin, heating_rate)
+    } else {
       middle = rate_constant(values, (points[i - 1].kelvin + point.kelvin) / 2.0)
       total += (earlier + 4.0 * middle + rate) * ((point.seconds - points[i - 1].seconds) / 6.0)
     }
@@ -31,6 +34,23 @@ pub fn exposures<T: Elementary>(values: Values<T>, points: [Point]) -> List<T> {
 
 fn rate_constant<T: Elementary>(values: Values<T>, kelvin: F64) -> T {
   (values.of(:ln_prefactor) - values.of(:energy) / (gas_constant * kelvin)).exp()
+}
+
+// These leave only rounding error if E / RT is at least 1, and under 1% below that.
+const fraction_terms = 100
+
+// Returns the exposure in a ramp from absolute zero, at this many kelvins a minute. That's its
+// duration times its last rate constant times exp(x) E2(x), where x is E / RT and E2 is the
+// exponential integral, here as a continued fraction. A negative E would make it infinite, so then
+// the rate constant is taken to have been level.
+fn exposure_from_cold<T: Elementary>(values: Values<T>, kelvin: F64, heating_rate: F64) -> T {
+  x = (values.of(:energy) / (gas_constant * kelvin)).max(T(0.0))
+  var denominator = x + F64(2 * fraction_terms)
+  for n in reverse 1..fraction_terms {
+    denominator = x + F64(2 * n) - F64(n * (n + 1)) / denominator
+  }
+
+  rate_constant(values, kelvin) * (60.0 * kelvin / heating_rate) / denominator
 }
 
 // The table is evenly spaced in x = ln (a / (1 - a)), in which every model's g is smooth. It covers
@@ -92,11 +112,17 @@ pub fn MasterCurve.conversion<T: Elementary>(self, exposure: T) -> T {
   1.0 / (1.0 + (-x).exp())
 }
 
-// The sample is taken to be unreacted at the first point.
-pub fn MasterCurve.conversions<T: Elementary>(self, values: Values<T>, points: [Point]) -> List<T> {
-  claim result.size == points.size
+// A run can't show what reacted before its first point, so its conversion is a share of what was
+// left by then, and so is this.
+pub fn MasterCurve.conversions<T: Elementary>(self, values: Values<T>, run: Run) -> List<T> {
+  claim result.size == run.points.size
 
-  exposures(values, points).map(exposure => @conversion(exposure))
+  totals = exposures(values, run.points, run.rate)
+  before = @conversion(totals[0])
+  if before.real() == 1.0 { return List.filled(totals.size, before) }  // Nothing was left.
+
+  left = 1.0 - before
+  totals.map(exposure => (@conversion(exposure) - before) / left)
 }
 
 pub fn MasterCurve.exposure_at_half<T: Elementary>(self) -> T { @cells[cell_count / 2].start }

@@ -114,7 +114,7 @@ pub fn Reaction.heat(self, rate: F64, spacing: F64 = 1.0) -> Simulated {
 }
 
 // Cuts off the rows before the last that's within this share of the peak's height, on its way up.
-fn from_foot(samples: [Sample], share: F64) -> [Sample] {
+pub fn from_foot(samples: [Sample], share: F64) -> [Sample] {
   peak = samples.map(row => row.heat_flow).max() else panic("a curve has rows")
   rising = samples.find_where(row => row.heat_flow > share * peak) else panic("a row is the peak")
   samples[max(rising - 1, 0)..]

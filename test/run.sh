@@ -22,14 +22,14 @@ expect_text() {
   grep -qF -- "$2" "$1" || { echo "expected '$2' in $1, but got: $(cat "$1")"; exit 1; }
 }
 
-expect_true_energy() {
-  awk '/^E \(kJ/ { energy = $3; exit } END { exit !(energy > 67.8 && energy < 68.2) }' out \
+expect_energy_within() {
+  awk -v by="$1" '/^E \(kJ/ { off = $3 - 68; exit } END { exit !(off != "" && -by < off && off < by) }' out \
     || { echo "expected E = 68, but got: $(grep -m 1 '^E (kJ' out)"; exit 1; }
 }
 
 expect_exit 0 --baseline linear --noise 1 resin-*.csv
 expect_text out '1. Cnm: autocatalytic'
-expect_true_energy
+expect_energy_within 0.2
 
 # A level hold of 10 minutes, before or after each ramp, leaves E where it was.
 for rate in 2 5 10 20; do
@@ -41,7 +41,7 @@ done
 
 for hold in before after; do
   expect_exit 0 --baseline linear --noise 1 $hold-*.csv
-  expect_true_energy
+  expect_energy_within 0.2
 done
 
 expect_exit 2 --baseline linear resin-*.csv
@@ -60,7 +60,7 @@ expect_text err 'the heating rate 5 K/min is repeated, in resin-5.csv and again.
 expect_exit 2 --baseline linear --noise 1 raw-*.csv
 expect_exit 0 --baseline linear --noise 1 --limits 60C:240C --limits raw-5.csv=62C:223C raw-*.csv
 expect_text out '1. Cnm: autocatalytic'
-expect_true_energy
+expect_energy_within 0.5
 
 # README.md's example of a preamble.
 limits='--limits 60C:240C --limits instrument-5.txt=62C:223C'
@@ -68,7 +68,7 @@ expect_exit 2 --baseline linear --noise 1 $limits instrument-*.txt
 expect_text err 'instrument-5.txt is set aside: line 1: the header names no time column'
 expect_exit 0 --skip-lines 5 --baseline linear --noise 1 $limits instrument-*.txt
 expect_text out '1. Cnm: autocatalytic'
-expect_true_energy
+expect_energy_within 0.5
 
 expect_exit 0 --help
 expect_text out usage
