@@ -696,3 +696,15 @@ test "curves that begin at the foot of their peak give back their triplet" with 
     expect values[0].is_near(70.0, 0.3) and values[1].is_near(14.58, 0.1)
   })
 }
+
+test "--noise leaves out a tail that's on the peak's side of the baseline" with scenarios {
+  with_tool(() => {
+    tail = "0,100,4\n1,110,4\n2,120,4\n3,130,4\n4,140,4\n"
+    rows = tail + "5,150,100\n6,160,100\n7,170,4\n8,180,0\n9,190,0\n"
+    expect run_beside_plain("tail.csv", rows, "-b zero --noise 5 --heat-tolerance 1") == refused([
+      "plain.csv is set aside: its heat, 1560, is too far from the median, 6900",
+      "tail.csv is set aside: its heat, 12240, is too far from the median, 6900",
+      "a fit needs two heating rates or more, and has 0",
+    ])
+  })
+}
