@@ -19,6 +19,7 @@
 13. A run with limits gives the same numbers as a file of just its window's rows, apart from line numbers.
 14. A run whose heat is outside the tolerance never reaches a fit.
 15. An export with its preamble skipped gives the same numbers as the same export without a preamble, apart from line numbers.
+16. With `--noise`, neither foot adds more than that percentage to the heat without them, and a foot that doesn't is kept whole.
 
 ## Other rules that a user would notice
 - There is no tolerance for a decrease in the conversion. `--noise` leaves out the tails, and the rule is just as strict inside the peak.
@@ -43,7 +44,8 @@
 - A heat that's past the tolerance by no more than rounding (a billionth of the median) is on it. If the median is 0, every run is set aside.
 - The fit follows the measured temperatures, so a ramp needn't be straight. One with a hold partway up or a stray reading is accepted.
 - Conversion is the share of the run's own area, by the trapezoid rule. A heat flow that's off a linear baseline by no more than floating-point rounding, or than the baseline changes in 1e-9 K, is on it.
-- With `--noise`, the rows in the tails stay in the fit, at a conversion of 0 or 1.
+- With `--noise`, the rows in the tails stay in the fit, at a conversion of 0 or 1. So do those of a foot that's left out.
+- A foot that's past its limit by no more than rounding (a billionth of the heat) is on it. So is a row that's past the noise by a billionth of that.
 - Every row has the same weight, so a run with more rows counts for more.
 - Models that tie on both residual and number of parameters come in a fixed order.
 - A prefactor above about 1e308 or below about 1e-308 is printed as a power of e, as in `exp(836.06)`.

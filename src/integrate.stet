@@ -73,15 +73,37 @@ pub fn check_ends(samples: [Sample], baseline: Baseline, noise: Noise) {
 
 // Sets the limits of integration, by putting the tails on the baseline. The peak takes in every row
 // that stands out from the noise, on either side of the baseline, and then runs out to its feet. So
-// a dip is only left out if it's both outside the peak and within the noise.
-fn without_tails(heights: [F64], noise: Noise) -> List<F64> {
+// a dip is only left out if it's both outside the peak and within the noise. A foot that adds more
+// heat than the noise is a tail too. The billionths are for rounding.
+fn without_tails(samples: [Sample], heights: [F64], noise: Noise) -> List<F64> {
   peak = heights.max_by(height => height.abs()) else return heights
-  limit = peak.abs() * (noise / 100.0)
-  var first = heights.find_where(height => stands_out(height, limit)) else return heights
-  var last = heights.find_last_where(height => stands_out(height, limit)) else return heights
-  while first > 0 and heights[first - 1] * peak.sign() > 0.0 { first -= 1 }
-  while last < heights.size - 1 and heights[last + 1] * peak.sign() > 0.0 { last += 1 }
+  limit = peak.abs() * (noise / 100.0) * (1.0 + 1e-9)
+  first = heights.find_where(height => stands_out(height, limit)) else return heights
+  last = heights.find_last_where(height => stands_out(height, limit)) else return heights
+
+  var start = first, end = last
+  while start > 0 and heights[start - 1] * peak.sign() > 0.0 { start -= 1 }
+  while end < heights.size - 1 and heights[end + 1] * peak.sign() > 0.0 { end += 1 }
+
+  bare = area(samples, only_rows(heights, first, last))
+  most = (noise / 100.0 + 1e-9) * bare.abs()
+  if (area(samples, only_rows(heights, start, last)) - bare).abs() > most { start = first }
+  if (area(samples, only_rows(heights, first, end)) - bare).abs() > most { end = last }
+  only_rows(heights, start, end)
+}
+
+fn only_rows(heights: [F64], first: Int, last: Int) -> List<F64> {
   List.filled_by(heights.size, i => if first <= i <= last { heights[i] } else { 0.0 })
+}
+
+fn area(samples: [Sample], heights: [F64]) -> F64 {
+  var total = 0.0
+  for i in 1..samples.size { total += trapezoid_before(i, samples, heights) }
+  total
+}
+
+fn trapezoid_before(row: Int, samples: [Sample], heights: [F64]) -> F64 {
+  (heights[row - 1] + heights[row]) / 2.0 * (samples[row].seconds - samples[row - 1].seconds)
 }
 
 // A NaN stands out, so that an overflow is still noticed.
@@ -109,13 +131,13 @@ fn trapezoids(samples: [Sample], heights: [F64]) -> Integral {
   for i in 1..samples.size {
     invariant areas.size == i and areas[0] == 0.0 and identical(areas[i - 1], total)
 
-    total += (heights[i - 1] + heights[i]) / 2.0 * (samples[i].seconds - samples[i - 1].seconds)
+    total += trapezoid_before(i, samples, heights)
     areas.push(total)
   }
 
   if not total.is_finite() { fail Rejection.too_large }
   if total == 0.0 { fail Rejection.no_peak }
-  Integral { heat: total, conversions: areas.map(area => area / total) }
+  Integral { heat: total, conversions: areas.map(passed => passed / total) }
 }
 
 // Between its ends, nothing here keeps the conversion rising or below one.
@@ -127,5 +149,5 @@ pub fn integral(samples: [Sample], baseline: Baseline, noise: Noise = 0.0) -> In
     result.conversions.size == samples.size and goes_from_zero_to_one(result.conversions)
   }
 
-  trapezoids(samples, without_tails(above_baseline(samples, baseline), noise))
+  trapezoids(samples, without_tails(samples, above_baseline(samples, baseline), noise))
 }

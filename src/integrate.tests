@@ -30,21 +30,25 @@ test "rounding doesn't put a row below a sloping baseline" {
 expect conversions(ramp([1.0, 2.0, 3.0]), :linear) fails Rejection.no_peak
 expect conversions(ramp([0.0, 1e308, 0.0]), :zero) fails Rejection.too_large
 
+fn trimmed(heights: [F64], noise: Noise) -> List<F64> {
+  without_tails(ramp(heights), heights, noise)
+}
+
 test "noise in the tails is left out, and the peak keeps its feet" {
   sign = each(1.0, -1.0)
   heights = [0.5, -0.5, 0.25, 100.0, 2.0, 0.5, -1.0, 0.5].map(height => sign * height)
-  expect without_tails(heights, 1.0)
+  expect trimmed(heights, 1.0)
     == [0.0, 0.0, 0.25, 100.0, 2.0, 0.5, 0.0, 0.0].map(height => sign * height)
 }
 
 test "a dip is kept if it's inside the peak, or deeper than the noise" {
   inside = [0.0, 100.0, -0.1, -0.1, 50.0, 0.0]
   deep = [0.0, -1.5, 0.0, 100.0, 0.0, 0.0]
-  expect without_tails(inside, 1.0) == inside and without_tails(deep, 1.0) == deep
+  expect trimmed(inside, 1.0) == inside and trimmed(deep, 1.0) == deep
 }
 
 test "nothing is left out unless there's said to be noise" (heights: List<F64>) {
-  if heights.all(height => not height.is_nan()) { expect without_tails(heights, 0.0) == heights }
+  if heights.all(height => not height.is_nan()) { expect trimmed(heights, 0.0) == heights }
 }
 
 test "the heat is the area above the baseline, over seconds and with its sign" {
