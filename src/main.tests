@@ -708,3 +708,21 @@ test "--noise leaves out a tail that's on the peak's side of the baseline" with 
     ])
   })
 }
+
+const row_skipped = "a row would be skipped"
+
+test "a --skip-lines that reaches into the rows sets its run aside" with scenarios {
+  with_tool(() => {
+    first = "{sample_lines}Range,25,270,C\n{slower_rows}"
+    expect run_pair("--skip-lines 3", first, "{header}-4,60,0\n-2,80,0\n{plain_rows}")
+      == set_aside("b.csv", "line 2: {row_skipped}")
+  })
+}
+
+test "a spoiled row can't be skipped, but numbers above a header can" with scenarios {
+  with_tool(() => {
+    first = "Calibration\n156.6,28.5,1\n{header}{slower_rows}"
+    expect run_pair("--skip-lines 2", first, "{header}#N/A,80,0\n{plain_rows}")
+      == set_aside("b.csv", "line 2: {row_skipped}")
+  })
+}
