@@ -726,3 +726,50 @@ test "a spoiled row can't be skipped, but numbers above a header can" with scena
       == set_aside("b.csv", "line 2: {row_skipped}")
   })
 }
+
+// What may stand above a file's rows. The last five have numbers, but aren't rows.
+table Lead  | fields: Str {
+  blank     | ""
+  names     | "Time,Temp,DSC"
+  remark    | "# 1,2,3"
+  mass      | "Mass,5.2"
+  with_unit | "Mass,5.2,mg"
+  last_only | "Pan,Al,40"
+  four_wide | "Range,25,270,10"
+}
+
+data BadField { row: Position, column: Column, is_missing: Bool }
+type Position = Int where 0 <= it < 6
+type Column = Int where 0 <= it < 3
+type Overshoot = Int where 0 <= it <= 8
+
+// Both files are the same, so they're a repeat if they're accepted, and nothing has to be fitted.
+test "whatever --skip-lines is, no row is lost, and no bad field goes unnoticed" (
+  leads: List<Lead>,
+  bad: BadField?,
+  overshoot: Overshoot,
+) with scenarios {
+  between = each(",", ";", "\t", " ")
+  var rows = plain_rows.lines().map(row => row.split(',').map(field => Text(field)))
+  if bad is some(it) {
+    // Between spaces, a missing field can't be told from a shorter line.
+    rows[it.row][it.column] = if it.is_missing and between != " " { "" } else { "#N/A" }
+  }
+
+  lines = leads.map(lead => lead.fields.replace(",", between)) + rows.map(row => row.join(between))
+  contents = lines.join("\r\n")
+  reason: Text? = if overshoot > 0 {
+    "line {leads.size + 1}: {row_skipped}"
+  } else {
+    bad.map(it => "line {leads.size + it.row + 1}: field {it.column + 1} is")
+  }
+
+  with_tool(() => {
+    outcome = run_pair("--skip-lines {leads.size + overshoot}", contents, contents)
+    if reason is some(text) {
+      expect outcome.exit_code == 2 and outcome.stderr.contains("a.csv is set aside: {text}")
+    } else {
+      expect outcome == both_at_ten()
+    }
+  })
+}
