@@ -5,7 +5,7 @@
 
 ## Rules that must always hold
 1. A run whose conversion ever decreases or goes above one never reaches a fit.
-2. No row after a file's preamble is skipped in reading it. A missing or non-numeric field rejects its run, with the line's number, even outside the window.
+2. No row is skipped, even with `--skip-lines`. Only a header after the preamble shows that numbers in it aren't rows. A missing or non-numeric field rejects its run, with the line's number, even outside the window.
 3. A fit uses at least two heating rates, all positive and distinct. A repeated rate is refused by name.
 4. I'm told of every run that is set aside, and why, and the other runs are still fitted.
 5. Models are ranked by residual, and a tie goes to the model with fewer parameters.
@@ -18,7 +18,7 @@
 12. Every fitted run's rate was measured on a ramp.
 13. A run with limits gives the same numbers as a file of just its window's rows, apart from line numbers.
 14. A run whose heat is outside the tolerance never reaches a fit.
-15. An export with its preamble skipped gives the same numbers as the same export without a preamble, apart from line numbers.
+15. Unless it's set aside for what its preamble holds, an export with that skipped gives the same numbers as the same export without a preamble, apart from line numbers.
 16. With `--noise`, neither foot adds more than that percentage to the heat without them, and a foot that doesn't is kept whole.
 
 ## Other rules that a user would notice
@@ -27,7 +27,7 @@
 - Rates within 2% of the higher one are the same. So are two that are just 2% apart, give or take rounding (a billionth of the higher one).
 - Residuals tie when their root mean squares agree to four decimal places, as printed. Outside a tie, a model's extra parameters cost it nothing.
 - A run is also set aside if its file can't be read, it has fewer than three rows, its time goes back or never moves, a temperature isn't above absolute zero, its rate isn't positive, it has no net heat, or its numbers overflow.
-- Only a run's first fault is reported. A bad header or field comes first, and then not heating through its limits. Ending too cool for a linear baseline comes after the reasons about the rate, and before those about heat and conversion. Being off its baseline is the last of its own checks, and names the first row if both ends are off. The heats are compared after that.
+- Only a run's first fault is reported. A skipped row comes first, then a bad header or field, and then not heating through its limits. Ending too cool for a linear baseline comes after the reasons about the rate, and before those about heat and conversion. Being off its baseline is the last of its own checks, and names the first row if both ends are off. The heats are compared after that.
 - Runs that are set aside are named both on standard error and in the report, in the order of the files, whatever the reason.
 - Every row has as many fields as the header, or three if there's none. A column that isn't used has to be numeric too.
 - A first row with no number in it is a header. It has to name each quantity once: `time` or `t`; `temp…` or `T`; and `heat flow`, `DSC`, `HF` or `q`.
@@ -37,6 +37,7 @@
 - A header's words may be in any alphabet, so `µs` and `秒` are unknown units, and `ΔT` isn't `T`. `℃` is `°C`.
 - A file is UTF-8 or Latin-1, with decimal points. A decimal comma is non-numeric.
 - A preamble may hold any bytes, and doesn't decide the encoding of the rest, which may begin with a byte order mark. Its lines end with LF or CR LF, as the others do.
+- If no row follows the preamble, each skipped line is split by its own separator, to see whether it's a row.
 - `--skip-lines` takes decimal digits, with or without a sign, so `5.0` and `1e1` are refused. So is a number that doesn't fit in 64 bits, as out of range.
 - A temperature that misses one of the limits for the window, the heating rate or a linear baseline by no more than rounding (1e-9 K) is on it.
 - A limit's `C` or `K` is a capital, with no space before it. FROM has to be below TO by more than rounding (1e-9 K), so `0.2C:273.35K` is refused. Two `--limits` for the same runs are refused even if they agree.

@@ -128,7 +128,13 @@ pub fn after_preamble(contents: [u8], skipped: LineCount) -> [u8] {
   rest
 }
 
-// Whatever a preamble says, none of it is read, and nothing after it is lost.
+pub fn preamble_of(contents: [u8], skipped: LineCount) -> [u8] {
+  claim result + after_preamble(contents, skipped) == contents
+
+  contents[..contents.size - after_preamble(contents, skipped).size]
+}
+
+// Whatever a preamble says, none of it is left in the rest, and nothing after it is lost.
 pub proof fn preamble_leaves_no_trace(preamble: [u8], rest: [u8], skipped: LineCount) {
   require preamble.size + rest.size <= Size.max_items()
   require line_ends(preamble) == skipped
@@ -259,6 +265,30 @@ fn renumbered(rows: [Row], skipped: LineCount) -> List<Row> {
   rows.map(row => Row { ..row, line: skipped + row.line })
 }
 
+// A row may have a bad field, so it's known by its first number, or else by its other two. If no
+// row is left to give the separator, the line's own is used.
+fn looks_like_row(text: Str, first: Row?) -> Bool {
+  fields = separator_of(first?.text else text).fields(text)
+  is_number = fields.map(field => field.to_float() is not none)
+  is_row(text) and is_number is [true, ..] | [_, true, true]
+}
+
+fn check_preamble(lines: [Str], first: Row?) {
+  claim succeeds == every text in lines { not looks_like_row(text, first) }
+  claim if fails reason { names_first_skipped_row(reason, lines, first) }
+
+  if lines.find_where(text => looks_like_row(text, first)) is some(index) {
+    fail Rejection.row_skipped(index + 1)
+  }
+}
+
+spec fn names_first_skipped_row(reason: Rejection, lines: [Str], first: Row?) -> Bool {
+  reason is :row_skipped(line)
+    and 1 <= line <= lines.size
+    and looks_like_row(lines[line - 1], first)
+    and every i in 0..line - 1 { not looks_like_row(lines[i], first) }
+}
+
 spec fn layout_of(first: Row, assumed: Units) -> Columns fails Rejection {
   if is_header(first) {
     columns.from_header(fields_of(first, first), first.line, assumed)
@@ -268,13 +298,26 @@ spec fn layout_of(first: Row, assumed: Units) -> Columns fails Rejection {
 }
 
 // The first row is a header if it has no number in it. It then has to name the columns, so a
-// spoiled row can't pass for one. In its file, the text comes after `skipped` lines.
-pub fn parse(text: Str, assumed: Units, skipped: LineCount = 0) -> List<Sample> {
+// spoiled row can't pass for one. In its file, the text comes after the `skipped` lines of
+// `preamble`.
+pub fn parse(
+  text: Str,
+  assumed: Units,
+  skipped: LineCount = 0,
+  preamble: Str = "",
+) -> List<Sample> {
   spec all_rows = renumbered(table_of(text.lines()), skipped)
   spec data_rows = if all_rows.size > 0 and is_header(all_rows[0]) {
     all_rows[1..]
   } else {
     all_rows
+  }
+
+  // Unless a header follows it, a row in the preamble rejects the run, and the first is named.
+  spec skips_a_row = not (all_rows.size > 0 and is_header(all_rows[0]))
+    and any line in preamble.lines() { looks_like_row(line, all_rows.first()) }
+  claim if skips_a_row {
+    fails reason and names_first_skipped_row(reason, preamble.lines(), all_rows.first())
   }
 
   // Every row but a header becomes a sample, with its own line and numbers.
@@ -285,15 +328,18 @@ pub fn parse(text: Str, assumed: Units, skipped: LineCount = 0) -> List<Sample> 
     }
   }
 
-  // Unless its header is at fault, a file is only rejected for a bad row, and the first is named.
-  claim if fails reason and layout_of(all_rows[0], assumed) returns layout {
+  // With a sound preamble and header, a file is only rejected for a bad row, and the first is
+  // named.
+  claim if fails reason and not skips_a_row and layout_of(all_rows[0], assumed) returns layout {
     names_first_bad_row(reason, data_rows, separator_of(all_rows[0].text), layout)
   }
 
   rows = renumbered(table_of(text.lines()), skipped)
+  has_header = rows.size > 0 and has_no_number(rows[0])
+  if not has_header { check_preamble(preamble.lines(), rows.first()) }
+
   first = rows.first() else return []
   separator = separator_of(first.text)
-  has_header = has_no_number(first)
   layout = if has_header {
     columns.from_header(separator.fields(first.text), first.line, assumed)
   } else {

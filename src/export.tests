@@ -185,3 +185,23 @@ test "no preamble changes a sample, but for its line" (lines: List<List<u8>>) {
   expect parse(rest, Units {}, lines.size)
     == read_rows(text).map(sample => Sample { ..sample, line: sample.line + lines.size })
 }
+
+fn after(preamble: Str, text: Str) -> List<Sample> {
+  parse(text, Units {}, preamble.lines().size, preamble)
+}
+
+test "a skipped line is a row if it begins with a number, or ends with two of just three" {
+  line = each("5", "1,x", "-1e3,x,y,z", `"1","2"`, ",2,3", "x, 2, 3", "#1,2,3", "\u{feff}1,x")
+  expect after(line, "0,20,0") fails Rejection.row_skipped(1)
+  expect after(line, "{each("", "# ")}t,T,q\n0,20,0").size == 1
+}
+
+test "a skipped line is split as the rows are, or by its own separator if none is left" {
+  expect after("1;2;3\n7 January", "0,20,0").size == 1
+  expect after("1,2,3\n7 January", "0 20 0") fails Rejection.row_skipped(2)
+  expect after("Mass,5.2\n1;2;3", each("", "# The end")) fails Rejection.row_skipped(2)
+}
+
+test "a skipped row is named before a bad field" {
+  expect after("0,20,0", "1,,0") fails Rejection.row_skipped(1)
+}

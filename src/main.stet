@@ -21,7 +21,7 @@ data Options {
   limits: List<Text>,  // integrate between these, as in -20C:493.15K, in every run or in one FILE
   // set aside a run whose heat is further than this from the median
   heat_tolerance: HeatTolerance?,
-  skip_lines: LineCount = 0,  // the first N lines of every file are a preamble, and aren't read
+  skip_lines: LineCount = 0,  // the first N lines of every file are a preamble, and not rows
   time_unit: TimeUnit = :min,  // for a file whose header doesn't say
   temperature_unit: TemperatureUnit = :celsius,  // for a file whose header doesn't say
   all_rows: Bool,  // print the residuals of every row, and not just of each tenth of conversion
@@ -45,12 +45,11 @@ fn load(file: cli.File, options: Options, choice: Choice) -> Run {
   claim if succeeds { result.name == file.text() }
 
   // All that follows the preamble is read first. From there on, its window is the run.
-  claim before export.decode(bytes) {
-    last io.read returned stored and bytes == export.after_preamble(stored, options.skip_lines)
-  }
-
-  claim before export.parse(text, _, skipped) {
-    last export.decode returned whole and text == whole and skipped == options.skip_lines
+  claim before export.parse(text, _, skipped, preamble) {
+    last io.read returned stored
+      and skipped == options.skip_lines
+      and text == export.decode(export.after_preamble(stored, skipped))
+      and preamble == export.decode(export.preamble_of(stored, skipped))
   }
 
   claim before Run.new(_, samples, _, _) {
@@ -65,7 +64,8 @@ fn load(file: cli.File, options: Options, choice: Choice) -> Run {
   contents = io.read(file.path()) catch e { fail Rejection.unreadable("{e.reason}") }
   units = Units { time: options.time_unit, temperature: options.temperature_unit }
   text = export.decode(export.after_preamble(contents, options.skip_lines))
-  rows = export.parse(text, units, options.skip_lines)
+  preamble = export.decode(export.preamble_of(contents, options.skip_lines))
+  rows = export.parse(text, units, options.skip_lines, preamble)
   used = if choice.limits_of(file.text()) is some(limits) { limits.window(rows) } else { rows[..] }
   Run(file.text(), used, options.baseline, options.noise)
 }

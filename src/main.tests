@@ -593,6 +593,14 @@ fn both_at_ten() -> CommandResult {
   refused(["the heating rate 10 K/min is repeated, in a.csv and b.csv"])
 }
 
+fn both_set_aside(reason: Str) -> CommandResult {
+  refused([
+    "a.csv is set aside: {reason}",
+    "b.csv is set aside: {reason}",
+    "a fit needs two heating rates or more, and has 0",
+  ])
+}
+
 const rows_in_seconds = "0,100,0\n120,120,1\n240,140,4\n360,160,6\n480,180,2\n600,200,0\n"
 const slower_rows = "0,100,0\n4,120,1\n8,140,4\n12,160,6\n16,180,2\n20,200,0\n"
 const sample_lines = "Sample,resin\nSample mass,5.2,mg\n"
@@ -666,8 +674,12 @@ test "a skipped preamble changes nothing in the report but line numbers" with sc
     blanks = "\n".repeat(count)
     without = run_pair("--all-rows", blanks + first, blanks + second)
     expect without.exit_code == 0
-    expect run_pair("--all-rows --skip-lines {count}", preamble + first, preamble + second)
-      == without
+    outcome = run_pair("--all-rows --skip-lines {count}", preamble + first, preamble + second)
+    if head == "" and preamble.contains(plain_rows) {
+      expect outcome == both_set_aside("line 2: {row_skipped}")
+    } else {
+      expect outcome == without
+    }
   })
 }
 

@@ -3,6 +3,7 @@ import printf
 
 pub type Rejection =
   | unreadable(reason: Text)
+  | row_skipped(line: Int)
   | missing_column(line: Int, quantity: Text)
   | repeated_column(line: Int, quantity: Text)
   | shared_column(line: Int)
@@ -33,6 +34,7 @@ pub fn value_text(value: F64) -> Text { printf.format_double(value, 'g', 6) }
 pub fn Rejection.message(self) -> Text {
   match self {
     :unreadable(reason) => "it can't be read: {reason}"
+    :row_skipped(line) => "line {line}: a row would be skipped"
     :missing_column(line, quantity) => "line {line}: the header names no {quantity} column"
     :repeated_column(line, quantity) => "line {line}: the header names several {quantity} columns"
     :shared_column(line) => "line {line}: the header names two quantities in one column"
