@@ -785,3 +785,24 @@ test "whatever --skip-lines is, no row is lost, and no bad field goes unnoticed"
     }
   })
 }
+
+const jumps = "the temperature jumps"
+
+test "a run with one stray temperature is set aside" with scenarios {
+  rows = List.filled_by(21, i => {
+    "{F64(i) / 2.0},{if i == 3 { 400 } else { 100 + 5 * i }},{max(30 - 5 * (i - 10).abs(), 0)}\n"
+  })
+
+  with_tool(() => {
+    expect run_beside_plain("stray.csv", rows.join("")) == set_aside("stray.csv", "line 5: {jumps}")
+  })
+}
+
+test "a run that has lost rows from its middle is set aside" with scenarios {
+  rows = List.filled_by(101, i => { "{F64(i) / 20.0},{100 + i},{max(30 - (i - 50).abs(), 0)}\n" })
+
+  with_tool(() => {
+    expect run_beside_plain("gap.csv", (rows[..31] + rows[60..]).join(""))
+      == set_aside("gap.csv", "line 33: {jumps}")
+  })
+}
