@@ -20,6 +20,7 @@
 14. A run whose heat is outside the tolerance never reaches a fit.
 15. Unless it's set aside for what its preamble holds, an export with that skipped gives the same numbers as the same export without a preamble, apart from line numbers.
 16. With `--noise`, neither foot adds more than that percentage to the heat without them, and a foot that doesn't is kept whole.
+17. A run whose temperature jumps never reaches a fit.
 
 ## Other rules that a user would notice
 - There is no tolerance for a decrease in the conversion. `--noise` leaves out the tails, and the rule is just as strict inside the peak.
@@ -27,7 +28,7 @@
 - Rates within 2% of the higher one are the same. So are two that are just 2% apart, give or take rounding (a billionth of the higher one).
 - Residuals tie when their root mean squares agree to four decimal places, as printed. Outside a tie, a model's extra parameters cost it nothing.
 - A run is also set aside if its file can't be read, it has fewer than three rows, its time goes back or never moves, a temperature isn't above absolute zero, its rate isn't positive, it has no net heat, or its numbers overflow.
-- Only a run's first fault is reported. A skipped row comes first, then a bad header or field, and then not heating through its limits. Ending too cool for a linear baseline comes after the reasons about the rate, and before those about heat and conversion. Being off its baseline is the last of its own checks, and names the first row if both ends are off. The heats are compared after that.
+- Only a run's first fault is reported. A skipped row comes first, then a bad header or field, and then not heating through its limits. A jump in temperature comes after the reasons about too few rows, time and absolute zero, and before those about the rate. Ending too cool for a linear baseline comes after the reasons about the rate, and before those about heat and conversion. Being off its baseline is the last of its own checks, and names the first row if both ends are off. The heats are compared after that.
 - Runs that are set aside are named both on standard error and in the report, in the order of the files, whatever the reason.
 - Every row has as many fields as the header, or three if there's none. A column that isn't used has to be numeric too.
 - A first row with no number in it is a header. It has to name each quantity once: `time` or `t`; `temp…` or `T`; and `heat flow`, `DSC`, `HF` or `q`.
@@ -39,11 +40,12 @@
 - A preamble may hold any bytes, and doesn't decide the encoding of the rest, which may begin with a byte order mark. Its lines end with LF or CR LF, as the others do.
 - If no row follows the preamble, each skipped line is split by its own separator, to see whether it's a row.
 - `--skip-lines` takes decimal digits, with or without a sign, so `5.0` and `1e1` are refused. So is a number that doesn't fit in 64 bits, as out of range.
-- A temperature that misses one of the limits for the window, the heating rate or a linear baseline by no more than rounding (1e-9 K) is on it.
+- A temperature that misses one of the limits for the window, a jump, the heating rate or a linear baseline by no more than rounding (1e-9 K) is on it.
 - A limit's `C` or `K` is a capital, with no space before it. FROM has to be below TO by more than rounding (1e-9 K), so `0.2C:273.35K` is refused. Two `--limits` for the same runs are refused even if they agree.
 - A time that goes back, or a temperature that isn't above absolute zero, isn't a bad field, so it doesn't matter outside the window.
+- The median of an even number of steps is the mean of the middle two.
 - A heat that's past the tolerance by no more than rounding (a billionth of the median) is on it. If the median is 0, every run is set aside.
-- The fit follows the measured temperatures, so a ramp needn't be straight. One with a hold partway up or a stray reading is accepted.
+- The fit follows the measured temperatures, so a ramp needn't be straight. One with a hold partway up is accepted, and so is a stray reading that's too small to be a jump.
 - Conversion is the share of the run's own area, by the trapezoid rule. A heat flow that's off a linear baseline by no more than floating-point rounding, or than the baseline changes in 1e-9 K, is on it.
 - With `--noise`, the rows in the tails stay in the fit, at a conversion of 0 or 1. So do those of a foot that's left out.
 - A foot that's past its limit by no more than rounding (a billionth of the heat) is on it. So is a row that's past the noise by a billionth of that.

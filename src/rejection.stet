@@ -17,6 +17,7 @@ pub type Rejection =
   | time_goes_back(line: Int)
   | no_time_passes
   | too_large
+  | temperature_jumps(line: Int)
   | rate_not_positive(rate: F64)
   | no_ramp
   | ends_too_cool
@@ -48,6 +49,7 @@ pub fn Rejection.message(self) -> Text {
     :time_goes_back(line) => "line {line}: the time is earlier than in the row before"
     :no_time_passes => "every row has the same time"
     :too_large => "its numbers are too large to compute with"
+    :temperature_jumps(line) => "line {line}: the temperature jumps"
     :rate_not_positive(rate) => "its heating rate, {rounded(rate)} K/min, isn't positive"
     :no_ramp => "no heating ramp was found, perhaps because it cools"
     :ends_too_cool => "it ends too cool for a linear baseline"

@@ -104,7 +104,10 @@ test "any numbers give a rejection or a conversion from 0 to 1" (
   samples: List<Sample>,
   baseline: Baseline,
 ) {
-  run = Run("a.csv", samples.sorted_by(sample => sample.seconds), baseline) catch _ { return }
+  // Few lists of any numbers are sound, so their heat flows are also tried on a plain ramp.
+  on_ramp = ramp(samples.map(sample => sample.heat_flow))
+  rows = each(samples.sorted_by(sample => sample.seconds), on_ramp)
+  run = Run("a.csv", rows, baseline) catch _ { return }
   expect run.points[0].conversion == 0.0
   expect run.points[samples.size - 1].conversion == 1.0
 }
@@ -119,7 +122,9 @@ test "however a straight ramp is held, its rate is the ramp's" (
   method: Method,
 ) {
   rate = F64(ramp_rate) / 10.0
-  expect measured_rate(method.samples(rate)).is_near(rate, 1e-6)
+  expect heating_rate(method.samples(rate)).is_near(rate, 1e-6)
+  run = method.run("a.csv", rate) else return
+  expect run.rate.is_near(rate, 1e-6)
 }
 
 // The rule for the rate, in whole seconds and hundredths of a degree, so that nothing is rounded.
@@ -341,8 +346,9 @@ test "no stray reading or gap of 22 K or more reaches a fit, wherever it is" (
   if each(:stray, :gap) == Fault.stray {
     rows[at].hundredths += each(by, -by)
     expect reason(as_exported(rows), baseline) == jumps_at(max(at, 1) + 1)
-  } else if 0 < at < 179 {
-    rows.remove_range(at, min(at + by / 100, 200))
+  } else if 0 < at < 177 {
+    // At least four rows are left. With three, the gap would be half of the median.
+    rows.remove_range(at, min(at + by / 100, 198))
     expect reason(as_exported(rows), baseline) == jumps_at(at + 1)
   }
 }

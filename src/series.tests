@@ -39,8 +39,9 @@ test "two runs of one ramp are refused by name, whatever their holds" (
   second: Method,
 ) {
   rate = F64(ramp_rate) / 10.0
-  runs = [Run("a", first.samples(rate), :zero), Run("b", second.samples(rate), :zero)]
-  expect Series(runs) fails Refusal.repeated_rate(_, "a", "b") | Refusal.repeated_rate(_, "b", "a")
+  (some(a), some(b)) = (first.run("a", rate), second.run("b", rate)) else return
+  expect Series([a, b]) fails Refusal.repeated_rate(_, "a", "b")
+    | Refusal.repeated_rate(_, "b", "a")
 }
 
 // In thousandths of a kelvin a minute. These are close enough that some pairs are repeats.

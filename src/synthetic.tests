@@ -48,10 +48,21 @@ pub fn Method.samples(self, rate: F64) -> List<Sample> {
     rows.push((now, 500.0 + F64(held.wobble) / 10.0))
   }
 
-  if @cools { rows.push((now + 600.0, 300.0)) }
+  if @cools {
+    for i in 1..=40 { rows.push((now + 15.0 * F64(i), 500.0 - 5.0 * F64(i))) }
+  }
+
   List.filled_by(rows.size, i => {
     Sample { line: i + 1, seconds: rows[i].0, kelvin: rows[i].1, heat_flow: plateau(i, rows.size) }
   })
+}
+
+// Returns none if the ramp's rows are over 5% of the span apart, and that's taken for a jump.
+pub fn Method.run(self, name: Str, rate: F64) -> Run? {
+  some(Run(name, @samples(rate), :zero)) catch rejection {
+    if not (rejection is :temperature_jumps(_) and @ramp_rows < 21) { fail rejection }
+    none
+  }
 }
 
 // A reaction, written from the textbook equations and sharing no code with the program's models.
