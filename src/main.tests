@@ -626,7 +626,9 @@ test "a comment is only read as the header if it comes after the preamble" with 
     comment = "# Time (s),Temperature (°C),Heat Flow (W/g)\n"
     first = "Sample,resin\n{comment}{plain_rows}"
     second = "Sample,resin\nPan,sealed\n{comment}{rows_in_seconds}"
-    expect run_pair("--skip-lines 2", first, second) == both_at_ten()
+    expect run_pair("--skip-lines 2 --time-unit min", first, second) == both_at_ten()
+    expect run_pair("--skip-lines 2", first, second)
+      == set_aside("a.csv", "line 2: {time_in_doubt}")
   })
 }
 
@@ -804,5 +806,25 @@ test "a run that has lost rows from its middle is set aside" with scenarios {
   with_tool(() => {
     expect run_beside_plain("gap.csv", (rows[..31] + rows[60..]).join(""))
       == set_aside("gap.csv", "line 33: {jumps}")
+  })
+}
+
+const time_in_doubt = "its units are in doubt, so give --time-unit"
+const temperature_in_doubt = "its units are in doubt, so give --temperature-unit"
+
+test "seconds and kelvins that are stated, but not by the header, aren't ignored" with scenarios {
+  (head, line) = each(
+    ("Time,Temp,DSC\n# s,K,W/g\n", 2),
+    ("# Time (s),Temp (K),Power (mW)\n", 1),
+    ("Elapsed (s) time,Sample (K) temperature,DSC\n", 1),
+  )
+
+  rows = "0,373.15,0\n120,393.15,1\n240,413.15,4\n360,433.15,6\n480,453.15,2\n600,473.15,0\n"
+  with_tool(() => {
+    (plain, noted) = (header + plain_rows, head + rows)
+    expect run_pair("", plain, noted) == set_aside("b.csv", "line {line}: {time_in_doubt}")
+    expect run_pair("--time-unit s", plain, noted)
+      == set_aside("b.csv", "line {line}: {temperature_in_doubt}")
+    expect run_pair("--time-unit s --temperature-unit kelvin", plain, noted) == both_at_ten()
   })
 }
