@@ -828,3 +828,61 @@ test "seconds and kelvins that are stated, but not by the header, aren't ignored
     expect run_pair("--time-unit s --temperature-unit kelvin", plain, noted) == both_at_ten()
   })
 }
+
+// Lines that may stand above the rows, and whether each states seconds or kelvins. None names all
+// three quantities, so none is read as a header.
+table Remark   | fields: Str                           | seconds: Bool | kelvins: Bool {
+  units        | "s,K,W/g"                             | true          | true
+  reordered    | "mW,°K,Sec."                          | true          | true
+  other_names  | "Time (s),Temp (K),Power (mW)"        | true          | true
+  one_column   | "Column 1: time [ seconds ]"          | true          | false
+  quoted       | `"mW","secs"`                         | true          | false
+  nested       | "Method (time (second))"              | true          | false
+  full_width   | "温度（\u{212a}）"                    | false         | true
+  spelled      | "Unit,kelvin"                         | false         | true
+  usual_units  | "min,°C,W/g"                          | false         | false
+  in_compounds | "(K/min),[mJ/s],(1/s),(%/s),K/s"      | false         | false
+  in_words     | "Samples,(ms),[kJ],Sample's,K1,(10s)" | false         | false
+  unclosed     | "Pan(s"                               | false         | false
+}
+
+// Whether a header names each column with its unit, and whether each option is given.
+data Stated { time: Bool, temperature: Bool }
+
+fn Stated.header(self) -> Text {
+  "Time{if @time { "/min" } else { "" }},Temp{if @temperature { "/°C" } else { "" }},DSC"
+}
+
+fn Stated.options(self) -> Text {
+  time = if @time { "--time-unit min" } else { "" }
+  "{time} {if @temperature { "--temperature-unit celsius" } else { "" }}"
+}
+
+test "minutes and °C are assumed just when no line above the rows says otherwise" (
+  preamble: List<Remark>,
+  head: Stated?,
+  comments: List<Remark>,
+  given: Stated,
+) with scenarios {
+  // Each line comes with its remark, if it has one. A comment among the rows doesn't count.
+  var lines: List<(Text, Remark?)> = preamble.map(remark => (Text(remark.fields), some(remark)))
+  if head is some(it) { lines.push((it.header(), none)) }
+  for remark in comments { lines.push(("# {remark.fields}", remark)) }
+  text = lines.map(line => "{line.0}\n").join("") + plain_rows.replace("\n", "\n# s,K,W/g\n")
+  contents = text.replace(",", each(",", ";", "\t", " "))
+
+  seconds = lines.find_where(line => line.1?.seconds else false)
+  kelvins = lines.find_where(line => line.1?.kelvins else false)
+  expected = if not (given.time or (head?.time else false)) and seconds is some(at) {
+    both_set_aside("line {at + 1}: {time_in_doubt}")
+  } else if not (given.temperature or (head?.temperature else false)) and kelvins is some(at) {
+    both_set_aside("line {at + 1}: {temperature_in_doubt}")
+  } else {
+    both_at_ten()
+  }
+
+  with_tool(() => {
+    expect run_pair("--skip-lines {preamble.size} {given.options()}", contents, contents)
+      == expected
+  })
+}
