@@ -2,6 +2,7 @@
 
 ## Open questions about the spec
 - Should a flat or linear baseline allow for a foot? Both go through the first row, so a run that begins at the foot of its peak loses that much heat flow, and the wrong model can still win. For now the baselines are unchanged, rule 6 is about the curve that's left once its baseline is subtracted, and README.md warns of it.
+- Should a unit after a slash put the units in doubt? `Time/s` is how some instruments write a header, but the unit isn't alone in brackets or in a field. For now, skipping such a header isn't noticed, and README.md warns of it.
 
 ## Rules that must always hold
 1. A run whose conversion ever decreases or goes above one never reaches a fit.
@@ -21,6 +22,7 @@
 15. Unless it's set aside for what its preamble holds, an export with that skipped gives the same numbers as the same export without a preamble, apart from line numbers.
 16. With `--noise`, neither foot adds more than that percentage to the heat without them, and a foot that doesn't is kept whole.
 17. A run whose temperature jumps never reaches a fit.
+18. Minutes or °C are never assumed under a line that has seconds or kelvins alone in brackets or in a field.
 
 ## Other rules that a user would notice
 - There is no tolerance for a decrease in the conversion. `--noise` leaves out the tails, and the rule is just as strict inside the peak.
@@ -28,13 +30,14 @@
 - Rates within 2% of the higher one are the same. So are two that are just 2% apart, give or take rounding (a billionth of the higher one).
 - Residuals tie when their root mean squares agree to four decimal places, as printed. Outside a tie, a model's extra parameters cost it nothing.
 - A run is also set aside if its file can't be read, it has fewer than three rows, its time goes back or never moves, a temperature isn't above absolute zero, its rate isn't positive, it has no net heat, or its numbers overflow.
-- Only a run's first fault is reported. A skipped row comes first, then a bad header or field, and then not heating through its limits. A jump in temperature comes after the reasons about too few rows, time and absolute zero, and before those about the rate. Ending too cool for a linear baseline comes after the reasons about the rate, and before those about heat and conversion. Being off its baseline is the last of its own checks, and names the first row if both ends are off. The heats are compared after that.
+- Only a run's first fault is reported. A skipped row comes first, then a bad header or field, then units in doubt, and then not heating through its limits. A jump in temperature comes after the reasons about too few rows, time and absolute zero, and before those about the rate. Ending too cool for a linear baseline comes after the reasons about the rate, and before those about heat and conversion. Being off its baseline is the last of its own checks, and names the first row if both ends are off. The heats are compared after that.
 - Runs that are set aside are named both on standard error and in the report, in the order of the files, whatever the reason.
 - Every row has as many fields as the header, or three if there's none. A column that isn't used has to be numeric too.
 - A first row with no number in it is a header. It has to name each quantity once: `time` or `t`; `temp…` or `T`; and `heat flow`, `DSC`, `HF` or `q`.
 - A comment names a quantity by those same words, so one in prose that has all three can set aside a file with no header. A file with no rows has no comment read.
 - The last word of the time or temperature column's name is its unit, which overrides the option. An unknown unit rejects the run. Letters that are joined to `temp` or `temperature` are such a word too, as in `TempK`. `température`, `temperatur` and `temperatura` are whole names.
 - In the name of the time or temperature column, a digit anywhere after a `(`, `[` or `/` makes the unit unknown. Raised digits, those of other scripts and full-width brackets count too. Any other number is a label, as in `Temperature 1 (°C)`.
+- In the search for units in doubt, a line is split as the rows are, and also by its own tabs, semicolons or commas. So its spaces only separate fields if the rows' do. Brackets are round, square or curly. A unit is still alone with quotes, a `#`, a full stop or a degree sign, as in `sec.` and `°K`.
 - A header's words may be in any alphabet, so `µs` and `秒` are unknown units, and `ΔT` isn't `T`. `℃` is `°C`.
 - A file is UTF-8 or Latin-1, with decimal points. A decimal comma is non-numeric.
 - A preamble may hold any bytes, and doesn't decide the encoding of the rest, which may begin with a byte order mark. Its lines end with LF or CR LF, as the others do.

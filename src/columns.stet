@@ -12,7 +12,8 @@ pub table TemperatureUnit | zero_in_kelvin: F64 | spellings: Str {
   kelvin                  | 0.0                 | "k kelvin"
 }
 
-pub data Units { time: TimeUnit = :min, temperature: TemperatureUnit = :celsius }
+// A unit is none if nothing has given it. The rows are then read in minutes, or in °C.
+pub data Units { time: TimeUnit? = none, temperature: TemperatureUnit? = none }
 
 // How many fields a row has, and the positions of the three that are used.
 pub data Columns { width: Size, time: Size, temperature: Size, heat_flow: Size, units: Units }
@@ -33,11 +34,15 @@ fn kind_of(c: Char) -> CharKind {
 // º is typed for a degree sign, and Â° and ø are those of UTF-8 and DOS, taken for Latin-1.
 const look_alikes = [("º", "°"), ("Â°", "°"), ("ø", "°"), ("∆", "Δ")]
 
-// Returns the words of a column's name in any alphabet, so "Temp./℃" has "Temp" and "C".
-fn words_of(name: Str) -> List<Text> {
+fn normalized(name: Str) -> Text {
   var text = Text(name)
   for (written, meant) in look_alikes { text = text.replace(written, meant) }
-  chars = unicode.nfkc(text).char_list()
+  unicode.nfkc(text)
+}
+
+// Returns the words of a column's name in any alphabet, so "Temp./℃" has "Temp" and "C".
+fn words_of(name: Str) -> List<Text> {
+  chars = normalized(name).char_list()
   chars.chunks_by(kind_of).filter(run => kind_of(run[0]) != :other).map(run => Text.from_chars(run))
 }
 
@@ -77,6 +82,22 @@ fn has_number_in_unit(name: Str) -> Bool {
   chars = unicode.nfkc(name).char_list()
   opening = chars.find_where(c => c is '(' | '[' | '/') else return false
   chars[opening..].any(c => unicode.is_digit(c))
+}
+
+const marks = ascii_set(" \t\"'#.")
+
+// A unit is still alone in quotes, after a comment's #, or with the marks of °K and sec.
+pub fn is_just_unit(text: Str, spellings: Str) -> Bool {
+  spellings.words().has(unicode.lower(normalized(text).trim_chars(marks).trim_prefix("°")))
+}
+
+const opening_brackets = ascii_set("([\{")
+const closing_brackets = ascii_set(")]}")
+
+pub fn has_unit_in_brackets(text: Str, spellings: Str) -> Bool {
+  normalized(text).split_in(opening_brackets)[1..].any(rest => {
+    rest.find_in(closing_brackets) is some(end) and is_just_unit(rest[..end], spellings)
+  })
 }
 
 fn only_column(

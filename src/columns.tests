@@ -1,6 +1,7 @@
 import unicode
 
 const si = Units { time: :s, temperature: :kelvin }
+const usual = Units { time: :min, temperature: :celsius }
 
 fn header(names: Str) -> Columns { from_header(names.split(',').list(), 1, Units {}) }
 
@@ -8,12 +9,12 @@ test "columns are found by their names, in any order" {
   expect header("time,temperature,heat_flow") == without_header(Units {})
   expect header("t,T,q") == without_header(Units {})
   expect header("Index,DSC/(mW/mg),Temp./°C,Time/min")
-    == Columns { width: 4, time: 3, temperature: 2, heat_flow: 1, units: Units {} }
+    == Columns { width: 4, time: 3, temperature: 2, heat_flow: 1, units: usual }
 }
 
 test "a header's units take the place of the assumed ones" {
   expect header("Time (s),Sample Temperature [K],Heat Flow (W/g)").units == si
-  expect from_header(["time_min", "temp_degC", "HF"], 1, si).units == Units {}
+  expect from_header(["time_min", "temp_degC", "HF"], 1, si).units == usual
   expect from_header(["Time", "Temperature", "HeatFlow"], 1, si).units == si
 }
 
@@ -65,7 +66,7 @@ test "one more letter makes it another unit, or another quantity" {
 test "a degree sign is read however it's written" {
   unit = each("℃", "°C", "ºC", "˚C", "øC", "Â°C", "\u{fffd}C")
   name = each("T ({unit})", "T{unit}", "Temp{unit}", "温度T/{unit}")
-  expect units_of("t (min)", name, si) == Units {}
+  expect units_of("t (min)", name, si) == usual
 }
 
 test "the temperature's unit is read the same with or without a space before it" (assumed: Units) {

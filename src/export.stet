@@ -1,5 +1,5 @@
 // Reads the text that a calorimeter exports.
-import ./columns { Columns, Units }
+import ./columns { Columns, TemperatureUnit, TimeUnit, Units }
 import ./rejection { Rejection }
 
 // One row of an export. The heat flow stays in the file's unit, which cancels in the conversion.
@@ -153,8 +153,8 @@ spec fn is_sound(fields: [Str], layout: Columns) -> Bool {
 
 // The factors are written out, so that a slip in the tables of units can't pass.
 spec fn has_numbers_of(sample: Sample, fields: [Str], layout: Columns) -> Bool {
-  factor = if layout.units.time is :min { 60.0 } else { 1.0 }
-  offset = if layout.units.temperature is :celsius { 273.15 } else { 0.0 }
+  factor = if layout.units.time is some(:s) { 1.0 } else { 60.0 }
+  offset = if layout.units.temperature is some(:kelvin) { 0.0 } else { 273.15 }
   is_sound(fields, layout)
     and fields[layout.time].to_float() is some(time)
     and fields[layout.temperature].to_float() is some(temperature)
@@ -175,8 +175,8 @@ fn read_sample(fields: [Str], layout: Columns, line: Int) -> Sample {
   numbers = read_numbers(fields, layout.width, line)
   Sample {
     line,
-    seconds: numbers[layout.time] * layout.units.time.seconds,
-    kelvin: numbers[layout.temperature] + layout.units.temperature.zero_in_kelvin,
+    seconds: numbers[layout.time] * (layout.units.time else :min).seconds,
+    kelvin: numbers[layout.temperature] + (layout.units.temperature else :celsius).zero_in_kelvin,
     heat_flow: numbers[layout.heat_flow],
   }
 }
@@ -289,6 +289,66 @@ spec fn names_first_skipped_row(reason: Rejection, lines: [Str], first: Row?) ->
     and every i in 0..line - 1 { not looks_like_row(lines[i], first) }
 }
 
+// A line above the rows may have a separator of its own. But spaces only separate its fields if
+// they do the rows', or any remark about 500 K would count.
+fn states_unit(text: Str, separator: Separator, spellings: Str) -> Bool {
+  own = separator_of(text)
+  columns.has_unit_in_brackets(text, spellings)
+    or separator.fields(text).any(field => columns.is_just_unit(field, spellings))
+    or (own != :spaces and own.fields(text).any(field => columns.is_just_unit(field, spellings)))
+}
+
+fn doubts_time(text: Str, separator: Separator, units: Units) -> Bool {
+  units.time is none and states_unit(text, separator, TimeUnit.s.spellings)
+}
+
+fn doubts_temperature(text: Str, separator: Separator, units: Units) -> Bool {
+  units.temperature is none and states_unit(text, separator, TemperatureUnit.kelvin.spellings)
+}
+
+// The reason names the first line that puts the time's unit in doubt, or else the temperature's.
+spec fn names_first_doubt(
+  reason: Rejection,
+  lines: [Str],
+  separator: Separator,
+  units: Units,
+) -> Bool {
+  :units_in_doubt(line, option) = reason else return false
+  if not (1 <= line <= lines.size) { return false }
+
+  if option == "--time-unit" {
+    doubts_time(lines[line - 1], separator, units)
+      and every i in 0..line - 1 { not doubts_time(lines[i], separator, units) }
+  } else {
+    option == "--temperature-unit"
+      and doubts_temperature(lines[line - 1], separator, units)
+      and (every i in 0..line - 1 { not doubts_temperature(lines[i], separator, units) })
+      and (every text in lines { not doubts_time(text, separator, units) })
+  }
+}
+
+spec fn leaves_no_doubt(lines: [Str], separator: Separator, units: Units) -> Bool {
+  every text in lines {
+    (units.time is not none or not states_unit(text, separator, TimeUnit.s.spellings))
+      and (units.temperature is not none
+        or not states_unit(text, separator, TemperatureUnit.kelvin.spellings))
+  }
+}
+
+// `lines` are all those above a file's first row of numbers.
+fn check_units(lines: [Str], separator: Separator, units: Units) {
+  claim succeeds == leaves_no_doubt(lines, separator, units)
+  claim if fails reason { names_first_doubt(reason, lines, separator, units) }
+
+  if lines.find_where(text => doubts_time(text, separator, units)) is some(index) {
+    fail Rejection.units_in_doubt(index + 1, "--time-unit")
+  }
+
+  if lines.find_where(text => doubts_temperature(text, separator, units)) is some(index) {
+    fail Rejection.units_in_doubt(index + 1, "--temperature-unit")
+  }
+}
+
 spec fn layout_of(first: Row, assumed: Units) -> Columns fails Rejection {
   if is_header(first) {
     columns.from_header(fields_of(first, first), first.line, assumed)
@@ -328,13 +388,26 @@ pub fn parse(
     }
   }
 
-  // With a sound preamble and header, a file is only rejected for a bad row, and the first is
-  // named.
-  claim if fails reason and not skips_a_row and layout_of(all_rows[0], assumed) returns layout {
-    names_first_bad_row(reason, data_rows, separator_of(all_rows[0].text), layout)
+  // No line above the first row of numbers states seconds or kelvins that would be ignored.
+  spec above = if data_rows.size > 0 {
+    preamble.lines() + text.lines()[..data_rows[0].line - skipped - 1]
+  } else {
+    []
   }
 
-  rows = renumbered(table_of(text.lines()), skipped)
+  claim if succeeds and all_rows.size > 0 {
+    layout_of(all_rows[0], assumed) returns layout
+      and leaves_no_doubt(above, separator_of(all_rows[0].text), layout.units)
+  }
+
+  // With a sound preamble and header, a file is only rejected for its first bad row or such line.
+  claim if fails reason and not skips_a_row and layout_of(all_rows[0], assumed) returns layout {
+    names_first_bad_row(reason, data_rows, separator_of(all_rows[0].text), layout)
+      or names_first_doubt(reason, above, separator_of(all_rows[0].text), layout.units)
+  }
+
+  lines = text.lines()
+  rows = renumbered(table_of(lines), skipped)
   has_header = rows.size > 0 and has_no_number(rows[0])
   if not has_header { check_preamble(preamble.lines(), rows.first()) }
 
@@ -347,5 +420,10 @@ pub fn parse(
   }
 
   body = if has_header { rows[1..] } else { rows[..] }
-  read_samples(body, separator, layout)
+  samples = read_samples(body, separator, layout)
+  if body.first() is some(row) {
+    check_units(preamble.lines() + lines[..row.line - skipped - 1], separator, layout.units)
+  }
+
+  samples
 }

@@ -61,7 +61,7 @@ data Written { filler: Filler, time: Hundredths, temperature: Hundredths, heat_f
 
 // A header's columns are rotated by `turn`, and a fourth one isn't used.
 type Turn = Int where 0 <= it < 4
-data Header { turn: Turn, units: Units }
+data Header { turn: Turn, time: TimeUnit, temperature: TemperatureUnit }
 
 fn Filler.line(self) -> Str? {
   match self {
@@ -75,8 +75,8 @@ fn Filler.line(self) -> Str? {
 
 fn Header.names(self) -> List<Text> {
   [
-    if @units.time is :min { "Time/min" } else { "t(s)" },
-    if @units.temperature is :celsius { "Temp./°C" } else { "T[K]" },
+    if @time is :min { "Time/min" } else { "t(s)" },
+    if @temperature is :celsius { "Temp./°C" } else { "T[K]" },
     "DSC/(mW/mg)",
     "Mass/mg",
   ]
@@ -90,7 +90,7 @@ test "an export is read back as it was written" (
   rows: List<Written>,
 ) {
   between = each(",", "; ", "\t", "  ")
-  units = header?.units else assumed
+  units = header.map(it => Units { time: it.time, temperature: it.temperature }) else assumed
   var lines = List<Text>(), expected = List<Sample>()
   if header is some(it) { lines.push(it.arrange(it.names()).join(between)) }
   for row in rows {
@@ -100,8 +100,8 @@ test "an export is read back as it was written" (
     lines.push((header.map(it => it.arrange(fields + ["7"])) else fields).join(between))
     expected.push(Sample {
       line: lines.size,
-      seconds: if units.time is :min { 60.0 * numbers[0] } else { numbers[0] },
-      kelvin: if units.temperature is :celsius { numbers[1] + 273.15 } else { numbers[1] },
+      seconds: if units.time is some(:s) { numbers[0] } else { 60.0 * numbers[0] },
+      kelvin: if units.temperature is some(:kelvin) { numbers[1] } else { numbers[1] + 273.15 },
       heat_flow: numbers[2],
     })
   }
@@ -135,8 +135,10 @@ fn outcome(lines: [Text], assumed: Units) -> Text {
 test "only the last comment that names every quantity counts, and only for want of a header" (
   before: List<Comment?>,
   after: List<Comment>,
-  assumed: Units,
+  time: TimeUnit,
+  temperature: TemperatureUnit,
 ) {
+  assumed = Units { time, temperature }  // So no comment can put them in doubt.
   between = each(",", "\t", " ")
   has_header = each(false, true)
   first_row = (if has_header { ["T", "t", "q"] } else { ["4", "5", "6"] }).join(between)
@@ -204,4 +206,23 @@ test "a skipped line is split as the rows are, or by its own separator if none i
 
 test "a skipped row is named before a bad field" {
   expect after("0,20,0", "1,,0") fails Rejection.row_skipped(1)
+}
+
+test "a line above the rows may have its own separator, but prose isn't split into words" {
+  expect read_rows("# {each("s;K", "s\tK", "s")}\n0,20,0") fails Rejection.units_in_doubt(1, _)
+  expect after("##s,K", "0 20 0") fails Rejection.units_in_doubt(1, _)
+  expect read_rows("# held for 30 s at 300 K\n0,20,0").size == 1
+}
+
+test "a bad header or field, or a skipped row, is named before units that are in doubt" {
+  expect read_rows("# s\ntime,temp\n0,20") fails Rejection.missing_column(2, _)
+  expect read_rows("t,T,q\ns,K,W/g\n0,20,0") fails Rejection.not_a_number(2, 1, "s")
+  expect after("s,K,W/g\n0,20,0", "1,30,0") fails Rejection.row_skipped(2)
+}
+
+test "numbers in a preamble don't hide the units below them" {
+  expect after("156.6,28.5,1\nUnit,K", "t,T,q\n0,20,0") fails Rejection.units_in_doubt(
+    2,
+    "--temperature-unit",
+  )
 }

@@ -22,8 +22,8 @@ data Options {
   // set aside a run whose heat is further than this from the median
   heat_tolerance: HeatTolerance?,
   skip_lines: LineCount = 0,  // the first N lines of every file are a preamble, and not rows
-  time_unit: TimeUnit = :min,  // for a file whose header doesn't say
-  temperature_unit: TemperatureUnit = :celsius,  // for a file whose header doesn't say
+  time_unit: TimeUnit?,  // for a file whose header doesn't say; min is assumed without it
+  temperature_unit: TemperatureUnit?,  // likewise; celsius is assumed without it
   all_rows: Bool,  // print the residuals of every row, and not just of each tenth of conversion
 }
 

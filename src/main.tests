@@ -679,6 +679,8 @@ test "a skipped preamble changes nothing in the report but line numbers" with sc
     outcome = run_pair("--all-rows --skip-lines {count}", preamble + first, preamble + second)
     if head == "" and preamble.contains(plain_rows) {
       expect outcome == both_set_aside("line 2: {row_skipped}")
+    } else if head == "" and preamble.contains("(s)") {
+      expect outcome == both_set_aside("line 1: {time_in_doubt}")
     } else {
       expect outcome == without
     }
@@ -841,7 +843,7 @@ table Remark   | fields: Str                           | seconds: Bool | kelvins
   full_width   | "温度（\u{212a}）"                    | false         | true
   spelled      | "Unit,kelvin"                         | false         | true
   usual_units  | "min,°C,W/g"                          | false         | false
-  in_compounds | "(K/min),[mJ/s],(1/s),(%/s),K/s"      | false         | false
+  in_compounds | "(K/min),[mJ/s],(1/s),(%/s),J/(g K)"  | false         | false
   in_words     | "Samples,(ms),[kJ],Sample's,K1,(10s)" | false         | false
   unclosed     | "Pan(s"                               | false         | false
 }

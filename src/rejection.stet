@@ -11,6 +11,7 @@ pub type Rejection =
   | missing_field(line: Int, field: Int)
   | not_a_number(line: Int, field: Int, found: Text)
   | extra_field(line: Int, expected: Int)
+  | units_in_doubt(line: Int, option: Text)
   | misses_limits
   | too_few_rows(needed: Int)
   | below_absolute_zero(line: Int)
@@ -43,6 +44,7 @@ pub fn Rejection.message(self) -> Text {
     :missing_field(line, field) => "line {line}: field {field} is missing"
     :not_a_number(line, field, found) => "line {line}: field {field} isn't a number: \"{found}\""
     :extra_field(line, expected) => "line {line}: there are more than {expected} fields"
+    :units_in_doubt(line, option) => "line {line}: its units are in doubt, so give {option}"
     :misses_limits => "it doesn't heat through its limits"
     :too_few_rows(needed) => "it has fewer than {needed} rows"
     :below_absolute_zero(line) => "line {line}: the temperature isn't above absolute zero"
