@@ -400,7 +400,7 @@ pub fn parse(
       and leaves_no_doubt(above, separator_of(all_rows[0].text), layout.units)
   }
 
-  // With a sound preamble and header, a file is only rejected for its first bad row or such line.
+  // With a sound preamble and header, a file is only rejected for a bad row or a unit in doubt.
   claim if fails reason and not skips_a_row and layout_of(all_rows[0], assumed) returns layout {
     names_first_bad_row(reason, data_rows, separator_of(all_rows[0].text), layout)
       or names_first_doubt(reason, above, separator_of(all_rows[0].text), layout.units)
