@@ -1,4 +1,4 @@
-import ./synthetic { ramp }
+import ./synthetic { OnePercent, ramp }
 
 fn conversions(samples: [Sample], baseline: Baseline) -> List<F64> {
   integral(samples, baseline).conversions
@@ -67,9 +67,6 @@ test "the heat leaves out the tails that are within the noise" {
 type WholeNoise = Int where 1 <= it <= 30
 type Pause = Int where 0 <= it <= 40
 data FootRow { pause: Pause, height: WholeNoise }
-
-// In millionths of the heat flow's unit, so that the file's numbers are decimals.
-type OnePercent = Int where -100_000 <= it <= 100_000 and it != 0
 
 // Returns twice the area under these rows, each of which is a pause and then a height.
 fn doubled_area(rows: [(Int, Int)]) -> Int {

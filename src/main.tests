@@ -1,6 +1,7 @@
 // These tests run the real main on a simulated machine.
 import server/scenarios { CommandResult, run_command, start_command, write_file }
 import ./synthetic { Reaction }
+import ./wording { cut_off_at, jump_reason }
 
 fn with_tool(scene: fn()) {
   scenarios.run(main, autostart: false, scene: () => {
@@ -362,12 +363,10 @@ fn repeats_plain(name: Str) -> CommandResult {
   refused(["the heating rate 10 K/min is repeated, in plain.csv and {name}"])
 }
 
-const cut_off = "the curve is off its baseline, so the peak may be cut off"
-
 test "a run that's off its baseline at both ends is set aside by its first row" with scenarios {
   with_tool(() => {
     rows = "0,100,1.1\n2,120,4\n4,140,12\n6,160,20\n8,180,14\n10,200,6\n"
-    expect run_beside_plain("late.csv", rows) == set_aside("late.csv", "line 2: {cut_off}")
+    expect run_beside_plain("late.csv", rows) == set_aside("late.csv", cut_off_at(2))
   })
 }
 
@@ -382,7 +381,7 @@ test "a --noise above 5% is how far off its baseline a run may start or end" wit
   with_tool(() => {
     rows = "0,100,2\n2,120,4\n4,140,12\n6,160,20\n8,180,14\n10,200,3\n"
     expect run_beside_plain("early.csv", rows, "--baseline zero --noise 10")
-      == set_aside("early.csv", "line 7: {cut_off}")
+      == set_aside("early.csv", cut_off_at(7))
   })
 }
 
@@ -490,8 +489,7 @@ test "a run that doesn't heat through its limits is set aside" with scenarios {
 }
 
 test "a window is checked like any run, by the file's line numbers" with scenarios {
-  (limits, reason) =
-    each(("110C:170C", "line 7: {cut_off}"), ("125C:135C", "it has fewer than 3 rows"))
+  (limits, reason) = each(("110C:170C", cut_off_at(7)), ("125C:135C", "it has fewer than 3 rows"))
 
   with_tool(() => {
     expect run_beside_plain("fast.csv", wide_rows, "--baseline zero --limits fast.csv={limits}")
@@ -550,7 +548,7 @@ test "heats on the limit are kept, and the others are reported in the files' ord
     // A run that fails a check of its own has no part in the median.
     write_file("cut.csv", header + "0,100,0\n3,160,-90\n6,220,-80\n")
     expect run_command("--baseline zero --heat-tolerance 10 d.csv cut.csv a.csv c.csv b.csv")
-      == refused([high, "cut.csv is set aside: line 4: {cut_off}", low, repeat])
+      == refused([high, "cut.csv is set aside: {cut_off_at(4)}", low, repeat])
   })
 }
 
@@ -790,15 +788,13 @@ test "whatever --skip-lines is, no row is lost, and no bad field goes unnoticed"
   })
 }
 
-const jumps = "the temperature jumps"
-
 test "a run with one stray temperature is set aside" with scenarios {
   rows = List.filled_by(21, i => {
     "{F64(i) / 2.0},{if i == 3 { 400 } else { 100 + 5 * i }},{max(30 - 5 * (i - 10).abs(), 0)}\n"
   })
 
   with_tool(() => {
-    expect run_beside_plain("stray.csv", rows.join("")) == set_aside("stray.csv", "line 5: {jumps}")
+    expect run_beside_plain("stray.csv", rows.join("")) == set_aside("stray.csv", jump_reason(5))
   })
 }
 
@@ -807,7 +803,7 @@ test "a run that has lost rows from its middle is set aside" with scenarios {
 
   with_tool(() => {
     expect run_beside_plain("gap.csv", (rows[..31] + rows[60..]).join(""))
-      == set_aside("gap.csv", "line 33: {jumps}")
+      == set_aside("gap.csv", jump_reason(33))
   })
 }
 

@@ -1,11 +1,4 @@
-import ./fit { Estimate }
-import ./synthetic { Mechanism, Reaction }
-
-fn fit_with(model: Model, rms_residual: F64) -> Fit {
-  estimates =
-    model.parameters().map(parameter => Estimate { parameter, value: 1.0, standard_error: none })
-  Fit { model, estimates, correlation: none, has_converged: true, residuals: [], rms_residual }
-}
+import ./synthetic { Mechanism, Reaction, fit_with }
 
 fn order_of(scores: [(Model, F64)]) -> Text {
   Ranking(scores.map(((model, rms)) => fit_with(model, rms)), []).fits

@@ -1,5 +1,5 @@
 import ./models { Model }
-import ./synthetic { ramp }
+import ./synthetic { fit_with, ramp }
 
 fn two_runs() -> Series {
   Series([
@@ -92,18 +92,10 @@ test "a fit whose energy isn't positive is marked" {
 // In hundred-thousandths, and so few that residuals often tie once they're rounded.
 type Residual = Int where 0 <= it <= 40
 
-fn fit_with(model: Model, residual: Residual) -> Fit {
-  rms_residual = F64(residual) / 1e5
-  estimates =
-    model.parameters().map(parameter => Estimate { parameter, value: 1.0, standard_error: none })
-  residuals = List.filled(2, List.filled(3, rms_residual))
-  Fit { model, estimates, correlation: none, has_converged: true, residuals, rms_residual }
-}
-
 test "as printed, the models are in order, and in the same one throughout" (
   residuals: [Residual; 9],
 ) {
-  fits = Model.all.map(model => fit_with(model, residuals[Int(model)]))
+  fits = Model.all.map(model => fit_with(model, F64(residuals[Int(model)]) / 1e5))
   printed = render(two_runs(), [], Ranking(fits, []), has_all_rows: true)
   parts = printed.split_text("\n\n").map(part => part.lines())
   rows = parts[1][2..].map(line => line.words().list())
@@ -124,7 +116,7 @@ test "as printed, the models are in order, and in the same one throughout" (
 }
 
 test "models that tie on residual and parameters come in a fixed order" {
-  ranking = Ranking(Model.all.map(model => fit_with(model, 10)), [])
+  ranking = Ranking(Model.all.map(model => fit_with(model, 1e-4)), [])
   expect ranking.fits.map(fit => fit.model.code).join(" ") == "F1 F2 A2 A3 Fn Am Cn SB Cnm"
 }
 

@@ -1,4 +1,5 @@
-import ./synthetic { Method, RampRate, plateau, ramp }
+import ./synthetic { Method, OnePercent, RampRate, plateau, ramp }
+import ./wording { cut_off_at, jump_reason }
 
 const peak = [0.0, 2.0, 4.0, 2.0, 0.0]
 
@@ -43,8 +44,7 @@ test "impossible rows are rejected" {
 type Offset = Int where -12 <= it <= 12
 type WholeNoise = Int where 0 <= it <= 12
 
-// In millionths of the heat flow's unit, so that the file's numbers are decimals.
-type OnePercent = Int where -100_000 <= it <= 100_000 and it != 0
+// In millionths of the heat flow's unit.
 type FlatLevel = Int where -1_000_000_000_000 <= it <= 1_000_000_000_000
 
 // Returns what becomes of a peak with these ends, on a flat baseline if there's a level.
@@ -54,8 +54,6 @@ fn reason_for_ends(start: Int, end: Int, percent: Int, level: Int?, noise: Int) 
   reason(samples, if level is none { :zero } else { :flat }, F64(noise))
 }
 
-const cut_off = "the curve is off its baseline, so the peak may be cut off"
-
 test "a run is set aside just when an end is too far off its baseline, on either side" (
   offsets: (Offset, Offset),
   percent: OnePercent,
@@ -64,9 +62,9 @@ test "a run is set aside just when an end is too far off its baseline, on either
 ) {
   (start, end) = (if level is none { offsets.0 } else { 0 }, offsets.1)
   expected = if start.abs() > max(5, noise) {
-    "line 1: {cut_off}"
+    cut_off_at(1)
   } else if end.abs() > max(5, noise) {
-    "line 5: {cut_off}"
+    cut_off_at(5)
   } else {
     "accepted"
   }
@@ -82,7 +80,7 @@ test "an end that's just on its limit is within it, at any scale and level" {
   }
 }
 
-expect reason(ramp([0.0, 1.0, 0.050001])) == "line 3: {cut_off}"
+expect reason(ramp([0.0, 1.0, 0.050001])) == cut_off_at(3)
 
 type Height = Int where -2 <= it <= 9
 
@@ -303,8 +301,6 @@ fn stepping(lowest: Int, steps: [Int]) -> List<Reading> {
   })
 }
 
-fn jumps_at(line: Int) -> Text { "line {line}: the temperature jumps" }
-
 // Most steps are small, and a large one is often just 20 times their median.
 type SmallStep = Int where -1 <= it <= 3
 type LargeStep = Int where -7 <= it <= 7
@@ -327,7 +323,7 @@ test "any temperatures are set aside at just the jump that exact arithmetic find
   // It begins hot enough that no fall can reach absolute zero.
   rows = stepping(lowest + 70_000, steps)
   if exact_jump(rows) is some(line) {
-    expect reason(as_exported(rows)) == jumps_at(line)
+    expect reason(as_exported(rows)) == jump_reason(line)
   } else {
     expect not reason(as_exported(rows)).contains("jumps")
   }
@@ -345,11 +341,11 @@ test "no stray reading or gap of 22 K or more reaches a fit, wherever it is" (
   var rows = stepping(0, List.filled(200, 100))
   if each(:stray, :gap) == Fault.stray {
     rows[at].hundredths += each(by, -by)
-    expect reason(as_exported(rows), baseline) == jumps_at(max(at, 1) + 1)
+    expect reason(as_exported(rows), baseline) == jump_reason(max(at, 1) + 1)
   } else if 0 < at < 177 {
     // At least four rows are left. With three, the gap would be half of the median.
     rows.remove_range(at, min(at + by / 100, 198))
-    expect reason(as_exported(rows), baseline) == jumps_at(at + 1)
+    expect reason(as_exported(rows), baseline) == jump_reason(at + 1)
   }
 }
 
@@ -361,6 +357,6 @@ test "a step that's just on either limit isn't a jump, at any temperature" {
   for lowest in -15_000..80_000 by 997 {
     expect reason(as_exported(stepping(lowest, List.filled(count, small) + [large]))) == "accepted"
     expect reason(as_exported(stepping(lowest, List.filled(count, small) + [large + 1])))
-      == jumps_at(count + 2)
+      == jump_reason(count + 2)
   }
 }

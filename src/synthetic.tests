@@ -1,5 +1,7 @@
-// Curves for the other tests.
+// Curves and fits for the other tests.
 import ./export { Sample }
+import ./fit { Estimate, Fit }
+import ./models { Model }
 import ./run { Run }
 import ./series { Series }
 
@@ -17,6 +19,10 @@ pub fn ramp(heat_flows: [F64], rate: F64 = 10.0) -> List<Sample> {
 pub fn plateau(row: Int, rows: Int) -> F64 {
   if 0 < row < rows - 1 { 1.0 } else { 0.0 }
 }
+
+// One percent of a peak's height, in millionths of the heat flow's unit, so that the file's numbers
+// are decimals.
+pub type OnePercent = Int where -100_000 <= it <= 100_000 and it != 0
 
 // In tenths of a kelvin a minute.
 pub type RampRate = Int where 1 <= it <= 2000
@@ -139,4 +145,12 @@ pub fn Reaction.series(self, spacing: F64 = 1.0, foot: F64 = 0.0) -> Series {
   })
 
   Series(runs) catch _ { panic("the rates differ") }
+}
+
+// Returns a fit to two runs of three rows, each of which has this residual.
+pub fn fit_with(model: Model, rms_residual: F64) -> Fit {
+  estimates =
+    model.parameters().map(parameter => Estimate { parameter, value: 1.0, standard_error: none })
+  residuals = List.filled(2, List.filled(3, rms_residual))
+  Fit { model, estimates, correlation: none, has_converged: true, residuals, rms_residual }
 }

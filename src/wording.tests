@@ -1,0 +1,7 @@
+// Reasons that several tests expect, written out apart from the program's own.
+
+pub fn cut_off_at(line: Int) -> Text {
+  "line {line}: the curve is off its baseline, so the peak may be cut off"
+}
+
+pub fn jump_reason(line: Int) -> Text { "line {line}: the temperature jumps" }
