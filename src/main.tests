@@ -1,7 +1,71 @@
-// These tests run the real main on a simulated machine.
+// The helpers that run the real main on a simulated machine, and the tests of the command as a
+// whole. The folder command/ has a file of such tests for each subject.
 import server/scenarios { CommandResult, run_command, start_command, write_file }
 import ./synthetic { Reaction }
 import ./wording { cut_off_at, jump_reason }
+
+// A file with no contents is named on the command line, but doesn't exist.
+pub data File { name: Text, contents: List<u8>? = none }
+
+pub fn File.new(name: Str, contents: [u8]) -> File { File { name, contents: copy contents } }
+
+// Runs the command on these files, on a new machine. The options come last, so that one may lack
+// its value.
+pub fn kinfit(options: Str, files: [File]) -> CommandResult {
+  var outcome: CommandResult? = none
+  on_machine_with(files, () => {
+    outcome = run_command("{files.map(file => file.name).join(" ")} {options}")
+  })
+
+  outcome else panic("the command was run")
+}
+
+fn on_machine_with(files: [File], scene: fn()) {
+  scenarios.run(main, autostart: false, scene: () => {
+    for file in files {
+      if file.contents is some(contents) { write_file(file.name, contents) }
+    }
+
+    scene()
+  })
+}
+
+pub const header = "Time (min),Temperature (°C),Heat Flow (W/g)\n"
+pub const plain_rows = "0,100,0\n2,120,1\n4,140,4\n6,160,6\n8,180,2\n10,200,0\n"
+
+pub fn headed(name: Str, rows: Str) -> File { File(name, header + rows) }
+
+pub fn pair(first: [u8], second: [u8]) -> List<File> {
+  [File("a.csv", first), File("b.csv", second)]
+}
+
+// Sound runs, at 5, 10 and 10 K/min.
+pub const slow = File("slow", "0,20,0\n1,25,1\n2,30,3\n3,35,1\n4,40,0\n")
+pub const fast = File("fast", "0,20,0\n1,30,1\n2,40,3\n3,50,1\n4,60,0\n")
+pub const plain = headed("plain.csv", plain_rows)
+
+pub fn refused(messages: [Str]) -> CommandResult {
+  CommandResult { exit_code: 2, stderr: messages.map(message => "kinfit: {message}\n").join("") }
+}
+
+// What's printed if one of two files is set aside.
+pub fn set_aside(name: Str, reason: Str) -> CommandResult {
+  refused(["{name} is set aside: {reason}", "a fit needs two heating rates or more, and has 1"])
+}
+
+// What's printed if both files of a `pair` are.
+pub fn both_set_aside(reason: Str) -> CommandResult {
+  refused([
+    "a.csv is set aside: {reason}",
+    "b.csv is set aside: {reason}",
+    "a fit needs two heating rates or more, and has 0",
+  ])
+}
+
+// What's printed if two files are accepted at one rate. That shows their rate without a fit.
+pub fn repeated(first: Str, second: Str, rate: Str = "10") -> CommandResult {
+  refused(["the heating rate {rate} K/min is repeated, in {first} and {second}"])
+}
 
 fn with_tool(scene: fn()) {
   scenarios.run(main, autostart: false, scene: () => {
@@ -9,10 +73,6 @@ fn with_tool(scene: fn()) {
     write_file("fast", "0,20,0\n1,30,1\n2,40,3\n3,50,1\n4,60,0\n")
     scene()
   })
-}
-
-fn refused(messages: [Str]) -> CommandResult {
-  CommandResult { exit_code: 2, stderr: messages.map(message => "kinfit: {message}\n").join("") }
 }
 
 table Spoiled | rows: Str                     | reason: Str {
@@ -182,18 +242,6 @@ test "it isn't a success if no model can be evaluated" with scenarios {
   })
 }
 
-test "the options give the units of a file that has no header" with scenarios {
-  with_tool(() => {
-    outcome = run_command("-b zero --time-unit s --temperature-unit kelvin slow fast")
-    expect outcome.stdout.starts_with("""
-      Runs
-      file  K/min  rows  from K   to K  heat
-      slow    300     5   20.00  40.00     5
-      fast    600     5   20.00  60.00     5
-      """)
-  })
-}
-
 test "the command needs a baseline and two files" with scenarios {
   with_tool(() => {
     outcome = run_command(each("slow fast", "-b zero slow", "-b spline slow fast"))
@@ -219,8 +267,6 @@ test "the order of the files doesn't affect the report" with scenarios {
   })
 }
 
-const header = "Time (min),Temperature (°C),Heat Flow (W/g)\n"
-const plain_rows = "0,100,0\n2,120,1\n4,140,4\n6,160,6\n8,180,2\n10,200,0\n"
 const hold_rows = "0,100,0\n1,100,0\n2,100,0\n3,100,0\n4,100,0\n5,100,0\n"
 
 // Runs the command on a plain ramp of 10 K/min, and on a second file with these rows.
@@ -265,16 +311,6 @@ test "a run that only cools is measured over all its rows" with scenarios {
   })
 }
 
-test "a row in a hold is still checked" with scenarios {
-  with_tool(() => {
-    rows = hold_rows.replace("2,100", "2,") + "6,120,1\n7,140,4\n8,160,6\n9,180,2\n10,200,0\n"
-    expect run_beside_plain("held.csv", rows) == refused([
-      "held.csv is set aside: line 4: field 2 is missing",
-      "a fit needs two heating rates or more, and has 1",
-    ])
-  })
-}
-
 const held_slow: [u8] = embed "golden/held-slow.csv"
 const held_fast: [u8] = embed "golden/held-fast.csv"
 const held_report: [u8] = embed "golden/held-report.txt"
@@ -298,40 +334,6 @@ test "a run that only wobbles around one temperature is set aside" with scenario
   })
 }
 
-test "℃ in a header takes the place of the option" with scenarios {
-  with_tool(() => {
-    write_file("sign.csv", "Time (min),Temperature (℃),Heat Flow\n{plain_rows}")
-    outcome = run_command("-b zero --temperature-unit kelvin slow sign.csv")
-    expect outcome.stdout.contains("sign.csv     10     6  373.15  473.15  1560\n")
-  })
-}
-
-test "a header's letters count even if they aren't ASCII" with scenarios {
-  (names, reason) = each(
-    ("Time,Temperature (℉),DSC", `the unit of "Temperature (℉)" isn't known`),
-    ("t,T (К),DSC", `the unit of "T (К)" isn't known`),  // This К is Cyrillic.
-    ("Time (秒),Temperature,DSC", `the unit of "Time (秒)" isn't known`),
-    ("Time (µs),Temperature,DSC", `the unit of "Time (µs)" isn't known`),
-    ("Time,ΔT (°C),DSC", "the header names no temperature column"),
-  )
-
-  with_tool(() => {
-    write_file("odd.csv", "{names}\n{plain_rows}")
-    expect run_command("-b zero slow odd.csv") == refused([
-      "odd.csv is set aside: line 1: {reason}",
-      "a fit needs two heating rates or more, and has 1",
-    ])
-  })
-}
-
-test "a unit that's joined to the temperature's name still counts" with scenarios {
-  with_tool(() => {
-    write_file("joined.csv", "Time,TempK,HeatFlow\n{plain_rows}")
-    outcome = run_command("-b zero slow joined.csv")
-    expect outcome.stdout.contains("joined.csv     10     6  100.00  200.00  1560\n")
-  })
-}
-
 test "a guess that overflows isn't reported as a fit" with scenarios {
   with_tool(() => {
     write_file("cold", "t,T (K),q\n0,3,0\n0,3,1\n1,1,9\n2,5,0\n")
@@ -351,11 +353,6 @@ test "if only some guesses overflow, a fit starts from another" with scenarios {
     expect outcome.exit_code == 0
     expect not outcome.stdout.contains("-inf") and not outcome.stdout.contains("can't be evaluated")
   })
-}
-
-// What's printed if one of two files is set aside.
-fn set_aside(name: Str, reason: Str) -> CommandResult {
-  refused(["{name} is set aside: {reason}", "a fit needs two heating rates or more, and has 1"])
 }
 
 // What's printed if a file is accepted, and has the plain ramp's rate.
@@ -400,30 +397,10 @@ test "a run that cools more than halfway back can't have a linear baseline" with
   })
 }
 
-test "a header in a comment gives the order and the units" with scenarios {
-  with_tool(() => {
-    comments = "# Resin, batch 7\n# Temperature (K),Time (s),Heat Flow\n# sealed pan\n"
-    rows = "373.15,0,0\n393.15,120,1\n413.15,240,4\n433.15,360,6\n453.15,480,2\n473.15,600,0\n"
-    write_file("plain.csv", header + plain_rows)
-    write_file("noted.csv", comments + rows)
-    expect run_command("--baseline zero plain.csv noted.csv") == repeats_plain("noted.csv")
-  })
-}
-
 test "a run that cools to well below its start isn't fitted at its overall slope" with scenarios {
   with_tool(() => {
     expect run_beside_plain("chilled.csv", plain_rows + "11,150,0\n12,80,0\n")
       == set_aside("chilled.csv", "no heating ramp was found, perhaps because it cools")
-  })
-}
-
-test "a number in a unit isn't ignored" with scenarios {
-  with_tool(() => {
-    rows = "0,100,0\n0.12,120,1\n0.24,140,4\n0.36,160,6\n0.48,180,2\n0.6,200,0\n"
-    write_file("plain.csv", header + plain_rows)
-    write_file("scaled.csv", "Time (10^3 s),Temperature 1 (°C),Heat Flow (W/g)\n{rows}")
-    expect run_command("--baseline zero plain.csv scaled.csv")
-      == set_aside("scaled.csv", `line 1: the unit of "Time (10^3 s)" isn't known`)
   })
 }
 
@@ -589,14 +566,6 @@ fn run_pair(options: Str, first: [u8], second: [u8]) -> CommandResult {
 
 fn both_at_ten() -> CommandResult {
   refused(["the heating rate 10 K/min is repeated, in a.csv and b.csv"])
-}
-
-fn both_set_aside(reason: Str) -> CommandResult {
-  refused([
-    "a.csv is set aside: {reason}",
-    "b.csv is set aside: {reason}",
-    "a fit needs two heating rates or more, and has 0",
-  ])
 }
 
 const rows_in_seconds = "0,100,0\n120,120,1\n240,140,4\n360,160,6\n480,180,2\n600,200,0\n"
@@ -808,79 +777,3 @@ test "a run that has lost rows from its middle is set aside" with scenarios {
 }
 
 const time_in_doubt = "its units are in doubt, so give --time-unit"
-const temperature_in_doubt = "its units are in doubt, so give --temperature-unit"
-
-test "seconds and kelvins that are stated, but not by the header, aren't ignored" with scenarios {
-  (head, line) = each(
-    ("Time,Temp,DSC\n# s,K,W/g\n", 2),
-    ("# Time (s),Temp (K),Power (mW)\n", 1),
-    ("Elapsed (s) time,Sample (K) temperature,DSC\n", 1),
-  )
-
-  rows = "0,373.15,0\n120,393.15,1\n240,413.15,4\n360,433.15,6\n480,453.15,2\n600,473.15,0\n"
-  with_tool(() => {
-    (plain, noted) = (header + plain_rows, head + rows)
-    expect run_pair("", plain, noted) == set_aside("b.csv", "line {line}: {time_in_doubt}")
-    expect run_pair("--time-unit s", plain, noted)
-      == set_aside("b.csv", "line {line}: {temperature_in_doubt}")
-    expect run_pair("--time-unit s --temperature-unit kelvin", plain, noted) == both_at_ten()
-  })
-}
-
-// Lines that may stand above the rows, and whether each states seconds or kelvins. None names all
-// three quantities, so none is read as a header.
-table Remark   | fields: Str                           | seconds: Bool | kelvins: Bool {
-  units        | "s,K,W/g"                             | true          | true
-  reordered    | "mW,°K,Sec."                          | true          | true
-  other_names  | "Time (s),Temp (K),Power (mW)"        | true          | true
-  one_column   | "Column 1: time [ seconds ]"          | true          | false
-  quoted       | `"mW","secs"`                         | true          | false
-  nested       | "Method (time (second))"              | true          | false
-  full_width   | "温度（\u{212a}）"                    | false         | true
-  spelled      | "Unit,kelvin"                         | false         | true
-  usual_units  | "min,°C,W/g"                          | false         | false
-  in_compounds | "(K/min),[mJ/s],(1/s),(%/s),J/(g K)"  | false         | false
-  in_words     | "Samples,(ms),[kJ],Sample's,K1,(10s)" | false         | false
-  unclosed     | "Pan(s"                               | false         | false
-}
-
-// Whether a header names each column with its unit, and whether each option is given.
-data Stated { time: Bool, temperature: Bool }
-
-fn Stated.header(self) -> Text {
-  "Time{if @time { "/min" } else { "" }},Temp{if @temperature { "/°C" } else { "" }},DSC"
-}
-
-fn Stated.options(self) -> Text {
-  time = if @time { "--time-unit min" } else { "" }
-  "{time} {if @temperature { "--temperature-unit celsius" } else { "" }}"
-}
-
-test "minutes and °C are assumed just when no line above the rows says otherwise" (
-  preamble: List<Remark>,
-  head: Stated?,
-  comments: List<Remark>,
-  given: Stated,
-) with scenarios {
-  // Each line comes with its remark, if it has one. A comment among the rows doesn't count.
-  var lines: List<(Text, Remark?)> = preamble.map(remark => (Text(remark.fields), some(remark)))
-  if head is some(it) { lines.push((it.header(), none)) }
-  for remark in comments { lines.push(("# {remark.fields}", remark)) }
-  text = lines.map(line => "{line.0}\n").join("") + plain_rows.replace("\n", "\n# s,K,W/g\n")
-  contents = text.replace(",", each(",", ";", "\t", " "))
-
-  seconds = lines.find_where(line => line.1?.seconds else false)
-  kelvins = lines.find_where(line => line.1?.kelvins else false)
-  expected = if not (given.time or (head?.time else false)) and seconds is some(at) {
-    both_set_aside("line {at + 1}: {time_in_doubt}")
-  } else if not (given.temperature or (head?.temperature else false)) and kelvins is some(at) {
-    both_set_aside("line {at + 1}: {temperature_in_doubt}")
-  } else {
-    both_at_ten()
-  }
-
-  with_tool(() => {
-    expect run_pair("--skip-lines {preamble.size} {given.options()}", contents, contents)
-      == expected
-  })
-}

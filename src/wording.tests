@@ -5,3 +5,7 @@ pub fn cut_off_at(line: Int) -> Text {
 }
 
 pub fn jump_reason(line: Int) -> Text { "line {line}: the temperature jumps" }
+
+pub fn doubt_at(line: Int, option: Str) -> Text {
+  "line {line}: its units are in doubt, so give {option}"
+}
