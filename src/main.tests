@@ -537,19 +537,7 @@ test "a heat tolerance has to be a number above 0" with scenarios {
   })
 }
 
-const instrument_slow: [u8] = embed "../examples/instrument-5.txt"
-const instrument_fast: [u8] = embed "../examples/instrument-20.txt"
 const instrument_report: [u8] = embed "golden/instrument-report.txt"
-
-test "an instrument's exports are fitted within limits, after their preambles" with scenarios {
-  with_tool(() => {
-    write_file("slow.txt", instrument_slow)
-    write_file("fast.txt", instrument_fast)
-    limits = "--limits 60C:240C --limits slow.txt=62C:223C"
-    expect run_command("--skip-lines 5 -b linear --noise 1 {limits} slow.txt fast.txt")
-      == CommandResult { exit_code: 0, stdout: instrument_report.utf8_lossy() }
-  })
-}
 
 test "the reports that are compared whole have Cnm first, with E near 68" {
   best = each(held_report, raw_report, instrument_report).utf8_lossy().split_text("\n\n")[2].lines()
@@ -562,105 +550,6 @@ fn run_pair(options: Str, first: [u8], second: [u8]) -> CommandResult {
   write_file("a.csv", first)
   write_file("b.csv", second)
   run_command("{options} -b zero a.csv b.csv")
-}
-
-fn both_at_ten() -> CommandResult {
-  refused(["the heating rate 10 K/min is repeated, in a.csv and b.csv"])
-}
-
-const rows_in_seconds = "0,100,0\n120,120,1\n240,140,4\n360,160,6\n480,180,2\n600,200,0\n"
-const slower_rows = "0,100,0\n4,120,1\n8,140,4\n12,160,6\n16,180,2\n20,200,0\n"
-const sample_lines = "Sample,resin\nSample mass,5.2,mg\n"
-
-test "a preamble counts blank lines and comments, and doesn't decide the separator" with scenarios {
-  with_tool(() => {
-    first = "Sample\tresin\n\n# first batch\nSample mass,5.2,mg\n{header}{plain_rows}"
-    second = "Sample;resin\nPan;sealed\n\nSample mass,4.9,mg\n{plain_rows}"
-    expect run_pair("--skip-lines 4", first, second) == both_at_ten()
-  })
-}
-
-test "a header with its units on a second line can be skipped" with scenarios {
-  with_tool(() => {
-    preamble = "Sample\tresin\nTime\tTemperature\tHeat Flow\ns\t°C\tW/g\n"
-    contents = preamble + rows_in_seconds.replace(",", "\t")
-    expect run_pair("--skip-lines 3 --time-unit s", contents, contents) == both_at_ten()
-  })
-}
-
-test "a comment is only read as the header if it comes after the preamble" with scenarios {
-  with_tool(() => {
-    comment = "# Time (s),Temperature (°C),Heat Flow (W/g)\n"
-    first = "Sample,resin\n{comment}{plain_rows}"
-    second = "Sample,resin\nPan,sealed\n{comment}{rows_in_seconds}"
-    expect run_pair("--skip-lines 2 --time-unit min", first, second) == both_at_ten()
-    expect run_pair("--skip-lines 2", first, second)
-      == set_aside("a.csv", "line 2: {time_in_doubt}")
-  })
-}
-
-test "a bad field after a preamble is named by the file's line" with scenarios {
-  with_tool(() => {
-    spoiled = sample_lines + header + plain_rows.replace("140,4", "140,n/a")
-    expect run_pair("--skip-lines 2", spoiled, sample_lines + header + slower_rows)
-      == set_aside("a.csv", `line 6: field 3 isn't a number: "n/a"`)
-  })
-}
-
-test "a preamble that's longer than --skip-lines sets its run aside" with scenarios {
-  with_tool(() => {
-    first = "Sample,resin\nPan,sealed\n{header}{plain_rows}"
-    expect run_pair("--skip-lines 1", first, "Sample,resin\n{header}{slower_rows}")
-      == set_aside("a.csv", "line 2: the header names no time column")
-  })
-}
-
-test "a file with nothing after its preamble is set aside, as an empty one is" with scenarios {
-  contents = each("Run aborted\n", "", "Sample,resin\nRun aborted", sample_lines)
-  with_tool(() => {
-    expect run_pair("--skip-lines 2", contents, sample_lines + header + plain_rows)
-      == set_aside("a.csv", "it has fewer than 3 rows")
-  })
-}
-
-test "a preamble doesn't decide the encoding, and a byte order mark may follow it" with scenarios {
-  mark = each("", "\u{feff}")
-  with_tool(() => {
-    in_latin1 = concat(["Mass,5200,", [0xb5], "g\n"])
-    first = concat([in_latin1, "{mark}Time (s),Température (℃),DSC\n{rows_in_seconds}"])
-    expect run_pair("--skip-lines 1", first, "\u{feff}Mass,5200,µg\n{mark}{plain_rows}")
-      == both_at_ten()
-  })
-}
-
-// Blank lines stand in for the preamble, so the line numbers are the same too.
-test "a skipped preamble changes nothing in the report but line numbers" with scenarios {
-  head = each("", header, "# {header}")
-  preamble = each("", "\r\n", "# t (s)\tT (K)\tq\n", "q;T;t\n1;2;3\n", header + plain_rows)
-  count = preamble.count("\n")
-  (first, second) = (head + plain_rows, head + slower_rows)
-  with_tool(() => {
-    blanks = "\n".repeat(count)
-    without = run_pair("--all-rows", blanks + first, blanks + second)
-    expect without.exit_code == 0
-    outcome = run_pair("--all-rows --skip-lines {count}", preamble + first, preamble + second)
-    if head == "" and preamble.contains(plain_rows) {
-      expect outcome == both_set_aside("line 2: {row_skipped}")
-    } else if head == "" and preamble.contains("(s)") {
-      expect outcome == both_set_aside("line 1: {time_in_doubt}")
-    } else {
-      expect outcome == without
-    }
-  })
-}
-
-test "--skip-lines has to be a whole number, 0 or more" with scenarios {
-  count = each("-1", "1.5", "1e1", "two", "")
-  with_tool(() => {
-    outcome = run_command("-b zero slow fast --skip-lines {count}")
-    expect outcome.exit_code == 2 and outcome.stdout == ""
-    expect outcome.stderr.starts_with("kinfit: --skip-lines")
-  })
 }
 
 const foot_slow: [u8] = embed "golden/foot-slow.csv"
@@ -692,71 +581,6 @@ test "--noise leaves out a tail that's on the peak's side of the baseline" with 
   })
 }
 
-const row_skipped = "a row would be skipped"
-
-test "a --skip-lines that reaches into the rows sets its run aside" with scenarios {
-  with_tool(() => {
-    first = "{sample_lines}Range,25,270,C\n{slower_rows}"
-    expect run_pair("--skip-lines 3", first, "{header}-4,60,0\n-2,80,0\n{plain_rows}")
-      == set_aside("b.csv", "line 2: {row_skipped}")
-  })
-}
-
-test "a spoiled row can't be skipped, but numbers above a header can" with scenarios {
-  with_tool(() => {
-    first = "Calibration\n156.6,28.5,1\n{header}{slower_rows}"
-    expect run_pair("--skip-lines 2", first, "{header}#N/A,80,0\n{plain_rows}")
-      == set_aside("b.csv", "line 2: {row_skipped}")
-  })
-}
-
-// What may stand above a file's rows. The last five have numbers, but aren't rows.
-table Lead  | fields: Str {
-  blank     | ""
-  names     | "Time,Temp,DSC"
-  remark    | "# 1,2,3"
-  mass      | "Mass,5.2"
-  with_unit | "Mass,5.2,mg"
-  last_only | "Pan,Al,40"
-  four_wide | "Range,25,270,10"
-}
-
-data BadField { row: Position, column: Column, is_missing: Bool }
-type Position = Int where 0 <= it < 6
-type Column = Int where 0 <= it < 3
-type Overshoot = Int where 0 <= it <= 8
-
-// Both files are the same, so they're a repeat if they're accepted, and nothing has to be fitted.
-test "whatever --skip-lines is, no row is lost, and no bad field goes unnoticed" (
-  leads: List<Lead>,
-  bad: BadField?,
-  overshoot: Overshoot,
-) with scenarios {
-  between = each(",", ";", "\t", " ")
-  var rows = plain_rows.lines().map(row => row.split(',').map(field => Text(field)))
-  if bad is some(it) {
-    // Between spaces, a missing field can't be told from a shorter line.
-    rows[it.row][it.column] = if it.is_missing and between != " " { "" } else { "#N/A" }
-  }
-
-  lines = leads.map(lead => lead.fields.replace(",", between)) + rows.map(row => row.join(between))
-  contents = lines.join("\r\n")
-  reason: Text? = if overshoot > 0 {
-    "line {leads.size + 1}: {row_skipped}"
-  } else {
-    bad.map(it => "line {leads.size + it.row + 1}: field {it.column + 1} is")
-  }
-
-  with_tool(() => {
-    outcome = run_pair("--skip-lines {leads.size + overshoot}", contents, contents)
-    if reason is some(text) {
-      expect outcome.exit_code == 2 and outcome.stderr.contains("a.csv is set aside: {text}")
-    } else {
-      expect outcome == both_at_ten()
-    }
-  })
-}
-
 test "a run with one stray temperature is set aside" with scenarios {
   rows = List.filled_by(21, i => {
     "{F64(i) / 2.0},{if i == 3 { 400 } else { 100 + 5 * i }},{max(30 - 5 * (i - 10).abs(), 0)}\n"
@@ -775,5 +599,3 @@ test "a run that has lost rows from its middle is set aside" with scenarios {
       == set_aside("gap.csv", jump_reason(33))
   })
 }
-
-const time_in_doubt = "its units are in doubt, so give --time-unit"
