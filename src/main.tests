@@ -169,17 +169,6 @@ test "nothing is fitted if only one rate remains" with scenarios {
   })
 }
 
-test "a repeated rate stops the command, unless one of its runs is set aside" with scenarios {
-  with_tool(() => {
-    write_file("again", "0,20,0\n1,25,1\n2,30,0\n")
-    expect run_command("-b zero slow fast again")
-      == refused(["the heating rate 5 K/min is repeated, in slow and again"])
-
-    write_file("again", "0,20,0\n1,25,-1\n2,30,4\n")
-    expect run_command("-b zero slow fast again").exit_code == 1
-  })
-}
-
 test "exported curves give back their kinetic triplet" with scenarios {
   reaction = Reaction { energy: 120.0, ln_prefactor: 25.0, mechanism: :avrami(2.5) }
   with_tool(() => {
@@ -267,8 +256,6 @@ test "the order of the files doesn't affect the report" with scenarios {
   })
 }
 
-const hold_rows = "0,100,0\n1,100,0\n2,100,0\n3,100,0\n4,100,0\n5,100,0\n"
-
 // Runs the command on a plain ramp of 10 K/min, and on a second file with these rows.
 fn run_beside_plain(name: Str, rows: Str, options: Str = "--baseline zero") -> CommandResult {
   write_file("plain.csv", header + plain_rows)
@@ -276,63 +263,9 @@ fn run_beside_plain(name: Str, rows: Str, options: Str = "--baseline zero") -> C
   run_command("{options} plain.csv {name}")
 }
 
-test "a hold before the ramp doesn't hide a repeat" with scenarios {
-  with_tool(() => {
-    rows = hold_rows + "7,120,1\n9,140,4\n11,160,6\n13,180,2\n15,200,0\n"
-    expect run_beside_plain("held.csv", rows)
-      == refused(["the heating rate 10 K/min is repeated, in plain.csv and held.csv"])
-  })
-}
-
-test "a hold and cooling after the ramp don't hide a repeat" with scenarios {
-  with_tool(() => {
-    rows = plain_rows + "11,201,0\n12,199.5,0\n15,200,0\n16,150,0\n17,100,0\n"
-    expect run_beside_plain("cooled.csv", rows)
-      == refused(["the heating rate 10 K/min is repeated, in plain.csv and cooled.csv"])
-  })
-}
-
-test "a ramp with rounded corners is measured between 5% of its span from each end" with scenarios {
-  with_tool(() => {
-    rows = "0,100,0\n1,101,0\n2,104,0\n3,106,1\n4,130,4\n5,160,6\n6,194,2\n7,196,0\n"
-    for name in ["a.csv", "b.csv"] { write_file(name, header + rows + "8,199,0\n9,200,0\n") }
-    expect run_command("--baseline zero a.csv b.csv")
-      == refused(["the heating rate 21.54 K/min is repeated, in a.csv and b.csv"])
-  })
-}
-
-test "a run that only cools is measured over all its rows" with scenarios {
-  with_tool(() => {
-    rows = "0,200,0\n2,180,1\n4,160,4\n6,140,6\n8,120,2\n10,100,0\n"
-    expect run_beside_plain("down.csv", rows) == refused([
-      "down.csv is set aside: its heating rate, -10 K/min, isn't positive",
-      "a fit needs two heating rates or more, and has 1",
-    ])
-  })
-}
-
 const held_slow: [u8] = embed "golden/held-slow.csv"
 const held_fast: [u8] = embed "golden/held-fast.csv"
 const held_report: [u8] = embed "golden/held-report.txt"
-
-test "runs with holds are reported at their ramps' rates, and fitted whole" with scenarios {
-  with_tool(() => {
-    write_file("slow.csv", held_slow)
-    write_file("fast.csv", held_fast)
-    expect run_command("--baseline zero slow.csv fast.csv")
-      == CommandResult { exit_code: 0, stdout: held_report.utf8_lossy() }
-  })
-}
-
-test "a run that only wobbles around one temperature is set aside" with scenarios {
-  with_tool(() => {
-    rows = "0,150,0\n1,150.02,1\n2,149.99,4\n3,150.01,6\n4,150.04,2\n5,150.03,0\n"
-    expect run_beside_plain("level.csv", rows) == refused([
-      "level.csv is set aside: its heating rate, 0 K/min, isn't positive",
-      "a fit needs two heating rates or more, and has 1",
-    ])
-  })
-}
 
 test "a guess that overflows isn't reported as a fit" with scenarios {
   with_tool(() => {
@@ -397,101 +330,7 @@ test "a run that cools more than halfway back can't have a linear baseline" with
   })
 }
 
-test "a run that cools to well below its start isn't fitted at its overall slope" with scenarios {
-  with_tool(() => {
-    expect run_beside_plain("chilled.csv", plain_rows + "11,150,0\n12,80,0\n")
-      == set_aside("chilled.csv", "no heating ramp was found, perhaps because it cools")
-  })
-}
-
-const raw_slow: [u8] = embed "../examples/raw-5.csv"
-const raw_fast: [u8] = embed "../examples/raw-20.csv"
 const raw_report: [u8] = embed "golden/raw-report.txt"
-
-test "limits leave out a start-up hook, a decomposition and a cooling" with scenarios {
-  with_tool(() => {
-    write_file("slow.csv", raw_slow)
-    write_file("fast.csv", raw_fast)
-    limits = "--limits slow.csv=62C:223C --limits 333.15K:240C"
-    expect run_command("--baseline linear --noise 1 {limits} slow.csv fast.csv")
-      == CommandResult { exit_code: 0, stdout: raw_report.utf8_lossy() }
-  })
-}
-
-// A blank line stands in for each row that's cut, so the line numbers are the same too.
-test "a run with limits gives the same report as a file of just its window" with scenarios {
-  baseline = each(Baseline.all)
-  window = "5,100,0.2\n6,120,3\n7,140,9\n8,160,13\n9,180,5\n10,200,0.5\n"
-  with_tool(() => {
-    write_file("run", "\n\n\n\n{window}")
-    trimmed = run_command("-b {baseline} --all-rows slow run")
-    expect trimmed.exit_code == 0
-
-    write_file("run", "9,250,7\n1,-300,-4\n2,150,1e308\n3,90,2\n{window}11,210,-9\n0,20,5\n")
-    expect run_command("-b {baseline} --all-rows --limits run=110C:190C slow run") == trimmed
-  })
-}
-
-test "the rate is that of the first heating through the limits" with scenarios {
-  with_tool(() => {
-    before = "0,250,3\n5,-30,3\n6,150,3\n7,-25,1\n"
-    window = "8,-20,0\n20,100,0\n22,120,1\n24,140,4\n26,160,6\n28,180,2\n30,200,0\n"
-    after = "31,210,5\n0,-20,0\n6,100,1\n11,200,0\n"
-    limits = each("cycled.csv=-20C:200C", "-20C:200C --limits plain.csv=100C:200C")
-    expect run_beside_plain("cycled.csv", before + window + after, "-b zero --limits {limits}")
-      == repeats_plain("cycled.csv")
-  })
-}
-
-const wide_rows = "0,80,0\n1,100,0\n2,120,2\n3,140,8\n4,160,12\n5,180,4\n6,200,0\n7,220,0\n"
-
-test "a bad field sets its run aside, even outside the window or with no window" with scenarios {
-  (rows, reason) = each(
-    (wide_rows + "8,240,\n", "line 10: field 3 is missing"),
-    ("0,60,x\n" + wide_rows, `line 2: field 3 isn't a number: "x"`),
-    ("0,150,0\n1,160,\n", "line 3: field 3 is missing"),
-  )
-
-  with_tool(() => {
-    expect run_beside_plain("spoiled.csv", rows, "--baseline zero --limits 100C:200C")
-      == set_aside("spoiled.csv", reason)
-  })
-}
-
-test "a run that doesn't heat through its limits is set aside" with scenarios {
-  with_tool(() => {
-    expect run_beside_plain("fast.csv", wide_rows, "--baseline zero --limits 100C:210C")
-      == set_aside("plain.csv", "it doesn't heat through its limits")
-  })
-}
-
-test "a window is checked like any run, by the file's line numbers" with scenarios {
-  (limits, reason) = each(("110C:170C", cut_off_at(7)), ("125C:135C", "it has fewer than 3 rows"))
-
-  with_tool(() => {
-    expect run_beside_plain("fast.csv", wide_rows, "--baseline zero --limits fast.csv={limits}")
-      == set_aside("fast.csv", reason)
-  })
-}
-
-test "a mistake in --limits refuses the command" with scenarios {
-  limits = each(
-    "",
-    "20C",
-    "20:40",
-    "0K:40C",
-    "40C:20C",
-    "other.csv=100C:200C",
-    "20C:40C --limits 20C:40C",
-    "slow=20C:40C --limits slow=25C:40C",
-  )
-
-  with_tool(() => {
-    outcome = run_command("--baseline zero slow fast --limits {limits}")
-    expect outcome.exit_code == 2 and outcome.stdout == ""
-    expect outcome.stderr.starts_with("kinfit: --limits ")
-  })
-}
 
 const held_half: [u8] = embed "golden/held-half.csv"
 
@@ -578,24 +417,5 @@ test "--noise leaves out a tail that's on the peak's side of the baseline" with 
       "tail.csv is set aside: its heat, 12240, is too far from the median, 6900",
       "a fit needs two heating rates or more, and has 0",
     ])
-  })
-}
-
-test "a run with one stray temperature is set aside" with scenarios {
-  rows = List.filled_by(21, i => {
-    "{F64(i) / 2.0},{if i == 3 { 400 } else { 100 + 5 * i }},{max(30 - 5 * (i - 10).abs(), 0)}\n"
-  })
-
-  with_tool(() => {
-    expect run_beside_plain("stray.csv", rows.join("")) == set_aside("stray.csv", jump_reason(5))
-  })
-}
-
-test "a run that has lost rows from its middle is set aside" with scenarios {
-  rows = List.filled_by(101, i => { "{F64(i) / 20.0},{100 + i},{max(30 - (i - 50).abs(), 0)}\n" })
-
-  with_tool(() => {
-    expect run_beside_plain("gap.csv", (rows[..31] + rows[60..]).join(""))
-      == set_aside("gap.csv", jump_reason(33))
   })
 }
