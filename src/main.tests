@@ -2,7 +2,6 @@
 // whole. The folder command/ has a file of such tests for each subject.
 import server/scenarios { CommandResult, run_command, start_command, write_file }
 import ./synthetic { Reaction }
-import ./wording { cut_off_at, jump_reason }
 
 // A file with no contents is named on the command line, but doesn't exist.
 pub data File { name: Text, contents: List<u8>? = none }
@@ -193,34 +192,6 @@ test "exported curves give back their kinetic triplet" with scenarios {
   })
 }
 
-test "noisy tails are rejected unless --noise covers them" with scenarios {
-  with_tool(() => {
-    write_file("noisy", "0,20,0\n1,40,-0.1\n2,60,0\n3,80,50\n4,100,0\n")
-    expect run_command("-b zero slow noisy") == refused([
-      "noisy is set aside: line 2: the conversion decreases, by 0.001",
-      "if that's only noise before or after the peak, give its size with --noise",
-      "a fit needs two heating rates or more, and has 1",
-    ])
-    expect run_command("-b zero --noise 0.1 slow noisy").exit_code == 2
-    expect run_command("-b zero --noise 0.3 slow noisy").exit_code == 0
-    expect run_command("-b zero --noise 100 slow fast").exit_code == 2
-  })
-}
-
-test "the chosen baseline is the one that's subtracted" with scenarios {
-  (baseline, rows) = each(
-    ("flat", "0,20,7\n1,30,8\n2,40,10\n3,50,8\n4,60,7\n"),
-    ("linear", "0,20,7\n1,30,10\n2,40,14\n3,50,14\n4,60,15\n"),
-  )
-
-  with_tool(() => {
-    subtracted = run_command("-b zero slow fast")
-    write_file("fast", rows)
-    expect run_command("-b {baseline} slow fast") == subtracted
-    expect run_command("-b zero slow fast") != subtracted
-  })
-}
-
 test "it isn't a success if no model can be evaluated" with scenarios {
   with_tool(() => {
     write_file("frozen", "t (s),T (K),q\n0,1e-300,0\n60,2,0\n120,1e-300,1\n180,2,0\n")
@@ -256,15 +227,6 @@ test "the order of the files doesn't affect the report" with scenarios {
   })
 }
 
-// Runs the command on a plain ramp of 10 K/min, and on a second file with these rows.
-fn run_beside_plain(name: Str, rows: Str, options: Str = "--baseline zero") -> CommandResult {
-  write_file("plain.csv", header + plain_rows)
-  write_file(name, header + rows)
-  run_command("{options} plain.csv {name}")
-}
-
-const held_slow: [u8] = embed "golden/held-slow.csv"
-const held_fast: [u8] = embed "golden/held-fast.csv"
 const held_report: [u8] = embed "golden/held-report.txt"
 
 test "a guess that overflows isn't reported as a fit" with scenarios {
@@ -288,93 +250,7 @@ test "if only some guesses overflow, a fit starts from another" with scenarios {
   })
 }
 
-// What's printed if a file is accepted, and has the plain ramp's rate.
-fn repeats_plain(name: Str) -> CommandResult {
-  refused(["the heating rate 10 K/min is repeated, in plain.csv and {name}"])
-}
-
-test "a run that's off its baseline at both ends is set aside by its first row" with scenarios {
-  with_tool(() => {
-    rows = "0,100,1.1\n2,120,4\n4,140,12\n6,160,20\n8,180,14\n10,200,6\n"
-    expect run_beside_plain("late.csv", rows) == set_aside("late.csv", cut_off_at(2))
-  })
-}
-
-test "a run may start and end just 5% of its peak off its baseline" with scenarios {
-  with_tool(() => {
-    rows = "0,100,-1\n2,120,-4\n4,140,-12\n6,160,-20\n8,180,-8\n10,200,-1\n"
-    expect run_beside_plain("edge.csv", rows) == repeats_plain("edge.csv")
-  })
-}
-
-test "a --noise above 5% is how far off its baseline a run may start or end" with scenarios {
-  with_tool(() => {
-    rows = "0,100,2\n2,120,4\n4,140,12\n6,160,20\n8,180,14\n10,200,3\n"
-    expect run_beside_plain("early.csv", rows, "--baseline zero --noise 10")
-      == set_aside("early.csv", cut_off_at(7))
-  })
-}
-
-test "level holds under a linear baseline don't spoil a run" with scenarios {
-  with_tool(() => {
-    rows =
-      "0,100,1\n2,100,1\n4,100,1\n6.5,125,2\n9,150,9\n11.5,175,6\n14,200,5\n16,200,5\n20,200,5\n"
-    expect run_beside_plain("held.csv", rows, "--baseline linear") == repeats_plain("held.csv")
-  })
-}
-
-test "a run that cools more than halfway back can't have a linear baseline" with scenarios {
-  with_tool(() => {
-    expect run_beside_plain("cooled.csv", plain_rows + "11,170,0\n12,149,0\n", "--baseline linear")
-      == set_aside("cooled.csv", "it ends too cool for a linear baseline")
-  })
-}
-
 const raw_report: [u8] = embed "golden/raw-report.txt"
-
-const held_half: [u8] = embed "golden/held-half.csv"
-
-test "a run whose heat is too far from the median is set aside, and isn't a repeat" with scenarios {
-  with_tool(() => {
-    write_file("half.csv", held_half)
-    write_file("slow.csv", held_slow)
-    write_file("fast.csv", held_fast)
-    notice = "half.csv is set aside: its heat, 199.605, is too far from the median, 399.21\n"
-    expect run_command("--baseline zero --heat-tolerance 10 half.csv slow.csv fast.csv")
-      == CommandResult {
-        exit_code: 1,
-        stdout: held_report.utf8_lossy().replace("\nRanking", "{notice}\nRanking"),
-        stderr: "kinfit: {notice}",
-      }
-  })
-}
-
-test "heats on the limit are kept, and the others are reported in the files' order" with scenarios {
-  with_tool(() => {
-    write_file("a.csv", header + "0,100,0\n6,160,-2.25\n12,220,0\n")
-    write_file("b.csv", header + "0,100,0\n6,160,-2.75\n12,220,0\n")
-    write_file("c.csv", header + "0,100,0\n3,160,-3\n6,220,0\n")
-    write_file("d.csv", header + "0,100,0\n3,160,-8\n6,220,0\n")
-    low = "c.csv is set aside: its heat, -540, is too far from the median, -900"
-    high = "d.csv is set aside: its heat, -1440, is too far from the median, -900"
-    repeat = "the heating rate 10 K/min is repeated, in a.csv and b.csv"
-    expect run_command("--baseline zero --heat-tolerance 10 a.csv b.csv c.csv d.csv")
-      == refused([low, high, repeat])
-
-    // A run that fails a check of its own has no part in the median.
-    write_file("cut.csv", header + "0,100,0\n3,160,-90\n6,220,-80\n")
-    expect run_command("--baseline zero --heat-tolerance 10 d.csv cut.csv a.csv c.csv b.csv")
-      == refused([high, "cut.csv is set aside: {cut_off_at(4)}", low, repeat])
-  })
-}
-
-test "a heat tolerance has to be a number above 0" with scenarios {
-  with_tool(() => {
-    outcome = run_command("-b zero slow fast --heat-tolerance {each("0", "-5", "nan", "5%", "")}")
-    expect outcome.exit_code == 2 and outcome.stdout == ""
-    expect outcome.stderr.starts_with("kinfit: --heat-tolerance")
-  })
-}
 
 const instrument_report: [u8] = embed "golden/instrument-report.txt"
 
@@ -405,17 +281,5 @@ test "curves that begin at the foot of their peak give back their triplet" with 
     expect best[0].starts_with("1. A3:")
       or (best[0].starts_with("1. Am:") and values[2].is_near(3.0, 0.05))
     expect values[0].is_near(70.0, 0.3) and values[1].is_near(14.58, 0.1)
-  })
-}
-
-test "--noise leaves out a tail that's on the peak's side of the baseline" with scenarios {
-  with_tool(() => {
-    tail = "0,100,4\n1,110,4\n2,120,4\n3,130,4\n4,140,4\n"
-    rows = tail + "5,150,100\n6,160,100\n7,170,4\n8,180,0\n9,190,0\n"
-    expect run_beside_plain("tail.csv", rows, "-b zero --noise 5 --heat-tolerance 1") == refused([
-      "plain.csv is set aside: its heat, 1560, is too far from the median, 6900",
-      "tail.csv is set aside: its heat, 12240, is too far from the median, 6900",
-      "a fit needs two heating rates or more, and has 0",
-    ])
   })
 }

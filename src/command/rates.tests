@@ -11,9 +11,9 @@ test "a repeated rate stops the command, unless one of its runs is set aside" wi
   expect kinfit("-b zero", [slow, fast, spoiled]).exit_code == 1
 }
 
-const held_slow: [u8] = embed "../golden/held-slow.csv"
-const held_fast: [u8] = embed "../golden/held-fast.csv"
-const held_report: [u8] = embed "../golden/held-report.txt"
+pub const held_slow: [u8] = embed "../golden/held-slow.csv"
+pub const held_fast: [u8] = embed "../golden/held-fast.csv"
+pub const held_report: [u8] = embed "../golden/held-report.txt"
 
 test "runs with holds are reported at their ramps' rates, and fitted whole" with scenarios {
   expect kinfit("--baseline zero", [File("slow.csv", held_slow), File("fast.csv", held_fast)])
