@@ -6,7 +6,7 @@ import ../wording { cut_off_at }
 
 const raw_slow: [u8] = embed "../../examples/raw-5.csv"
 const raw_fast: [u8] = embed "../../examples/raw-20.csv"
-const raw_report: [u8] = embed "../golden/raw-report.txt"
+pub const raw_report: [u8] = embed "../golden/raw-report.txt"
 
 test "limits leave out a start-up hook, a decomposition and a cooling" with scenarios {
   files = [File("slow.csv", raw_slow), File("fast.csv", raw_fast)]

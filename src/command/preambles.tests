@@ -19,7 +19,7 @@ test "--skip-lines has to be a whole number, 0 or more" with scenarios {
 
 const instrument_slow: [u8] = embed "../../examples/instrument-5.txt"
 const instrument_fast: [u8] = embed "../../examples/instrument-20.txt"
-const instrument_report: [u8] = embed "../golden/instrument-report.txt"
+pub const instrument_report: [u8] = embed "../golden/instrument-report.txt"
 
 test "an instrument's exports are fitted within limits, after their preambles" with scenarios {
   files = [File("slow.txt", instrument_slow), File("fast.txt", instrument_fast)]
