@@ -54,6 +54,15 @@ test "noisy tails are rejected unless --noise covers them" with scenarios {
   expect kinfit("-b zero --noise 100", [slow, fast]).exit_code == 2
 }
 
+test "a small dip is named by its line, with a hint about --noise" with scenarios {
+  noisy = headed("noisy.csv", "0,100,0\n1,120,-0.1\n2,140,0\n3,160,50\n4,180,0\n")
+  expect kinfit("-b zero", [plain, noisy]) == refused([
+    "noisy.csv is set aside: line 3: the conversion decreases, by 0.001",
+    "if that's only noise before or after the peak, give its size with --noise",
+    "a fit needs two heating rates or more, and has 1",
+  ])
+}
+
 test "--noise leaves out a tail that's on the peak's side of the baseline" with scenarios {
   tail = "0,100,4\n1,110,4\n2,120,4\n3,130,4\n4,140,4\n"
   rows = tail + "5,150,100\n6,160,100\n7,170,4\n8,180,0\n9,190,0\n"

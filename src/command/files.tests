@@ -27,3 +27,9 @@ test "a row in a hold is still checked" with scenarios {
   held = headed("held.csv", hold + "6,120,1\n7,140,4\n8,160,6\n9,180,2\n10,200,0\n")
   expect kinfit("-b zero", [plain, held]) == set_aside("held.csv", "line 4: field 2 is missing")
 }
+
+test "a time that goes back is named by the file's line" with scenarios {
+  back = headed("back.csv", "0,100,0\n2,120,1\n1,140,4\n3,160,0\n")
+  expect kinfit("-b zero", [plain, back])
+    == set_aside("back.csv", "line 4: the time is earlier than in the row before")
+}

@@ -1,7 +1,7 @@
 // --skip-lines, and the rule that no row is skipped.
 import server/scenarios { CommandResult }
 import ../main {
-  File, both_set_aside, fast, header, kinfit, pair, plain_rows, repeated, set_aside, slow,
+  File, both_set_aside, fast, header, kinfit, pair, plain_rows, refused, repeated, set_aside, slow,
 }
 import ../wording { doubt_at }
 
@@ -109,6 +109,15 @@ test "a --skip-lines that reaches into the rows sets its run aside" with scenari
   first = "{sample_lines}Range,25,270,C\n{slower_rows}"
   expect kinfit("-b zero --skip-lines 3", pair(first, "{header}-4,60,0\n-2,80,0\n{plain_rows}"))
     == set_aside("b.csv", row_skipped_at(2))
+}
+
+test "a --skip-lines that's past the end of a file still finds its rows" with scenarios {
+  files = pair("Sample,resin\n{header}{plain_rows}", "Run aborted\n")
+  expect kinfit("-b zero --skip-lines 20", files) == refused([
+    "a.csv is set aside: {row_skipped_at(3)}",
+    "b.csv is set aside: it has fewer than 3 rows",
+    "a fit needs two heating rates or more, and has 0",
+  ])
 }
 
 test "a spoiled row can't be skipped, but numbers above a header can" with scenarios {

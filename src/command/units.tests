@@ -1,7 +1,7 @@
 // The units that a header or an option gives, and those that are in doubt.
 import server/scenarios
 import ../main {
-  File, both_set_aside, fast, kinfit, pair, plain, plain_rows, repeated, set_aside, slow,
+  File, both_set_aside, fast, header, kinfit, pair, plain, plain_rows, repeated, set_aside, slow,
 }
 import ../wording { doubt_at }
 
@@ -47,6 +47,19 @@ test "seconds and kelvins that are stated, but not by the header, aren't ignored
     == set_aside("noted.csv", doubt_at(line, "--temperature-unit"))
   expect kinfit("-b zero --time-unit s --temperature-unit kelvin", files)
     == repeated("plain.csv", "noted.csv")
+}
+
+test "a bad field is named before units that a preamble puts in doubt" with scenarios {
+  second = "Units,s,K\n0,373.15,0\n60,393.15,4\n120,413.15,\n180,433.15,0\n"
+  expect kinfit("-b zero --skip-lines 1", pair("Sample,resin\n{header}{plain_rows}", second))
+    == set_aside("b.csv", "line 4: field 3 is missing")
+}
+
+test "a doubt about time comes before one about temperature, and before the limits" with scenarios {
+  first = "Sample,resin\nPan,sealed\n{header}{plain_rows}"
+  second = "Temperature unit,K\nPan,sealed\n# time [sec]\n0,373.15,0\n60,393.15,4\n120,413.15,0\n"
+  expect kinfit("-b zero --skip-lines 2 --limits 100C:200C", pair(first, second))
+    == set_aside("b.csv", doubt_at(3, "--time-unit"))
 }
 
 // Lines that may stand above the rows, and whether each states seconds or kelvins. None names all
