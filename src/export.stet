@@ -1,19 +1,7 @@
 // Reads the text that a calorimeter exports.
 import ./columns { Columns, TemperatureUnit, TimeUnit, Units }
 import ./rejection { Rejection }
-
-// One row of an export. The heat flow stays in the file's unit, which cancels in the conversion.
-pub data Sample { line: Int, seconds: F64, kelvin: F64, heat_flow: F64 }
-
-// Converting to kelvins rounds a temperature. That mustn't put a row that's on a limit outside it.
-pub const rounding_kelvins = 1e-9
-
-// Returns the lowest and the highest temperature.
-pub fn kelvin_range(samples: [Sample]) -> (F64, F64) {
-  kelvins = samples.map(sample => sample.kelvin)
-  (some(lowest), some(highest)) = (kelvins.min(), kelvins.max()) else panic("a run has rows")
-  (lowest, highest)
-}
+import ./sample { Sample }
 
 // A line that is neither blank nor a comment, or a header that was written as a comment.
 data Row { line: Int, text: Str }

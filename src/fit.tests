@@ -1,5 +1,5 @@
 import random
-import ./export
+import ./sample { Sample }
 import ./synthetic { Mechanism, Reaction, ramp }
 
 fn fitted(model: Model, series: Series) -> Fit {
@@ -96,7 +96,7 @@ fn first_order_residuals(series: Series, energy: F64, ln_prefactor: F64) -> List
 // Returns runs of different lengths. The fastest has a long hold at its start.
 fn held_runs() -> List<Run> {
   var held = ramp([0.0, 0.0, 1.0, 4.0, 2.0, 0.0], 20.0)
-  held[0] = export.Sample { ..held[0], seconds: -36_000.0, kelvin: held[1].kelvin }
+  held[0] = Sample { ..held[0], seconds: -36_000.0, kelvin: held[1].kelvin }
   [
     Run("slow", ramp([0.0, 1.0, 2.0, 4.0, 5.0, 3.0, 1.0, 0.0], 5.0), :zero),
     Run("middle", ramp([0.0, 1.0, 2.0, 5.0, 3.0, 1.0, 0.0], 10.0), :zero),
@@ -129,7 +129,7 @@ test "extreme numbers give no fit, or a finite one" (
   heat: Magnitude,
 ) {
   runs = [5.0, 10.0].map(rate => {
-    samples = ramp([0.0, 1.0, 3.0, 0.0], rate).map(row => export.Sample {
+    samples = ramp([0.0, 1.0, 3.0, 0.0], rate).map(row => Sample {
       ..row,
       seconds: row.seconds * F64(10).powi(time),
       kelvin: row.kelvin * F64(10).powi(heat),

@@ -1,6 +1,7 @@
 // Subtracts a baseline from the heat flow, and integrates what's left to conversion.
-import ./export { Sample, kelvin_range, rounding_kelvins }
 import ./rejection { Rejection }
+import ./rounding
+import ./sample { Sample, kelvin_range }
 
 pub type Baseline =
   | zero    // the export has had its baseline subtracted
@@ -21,15 +22,15 @@ fn above_line(samples: [Sample]) -> List<F64> {
   end = samples[samples.size - 1]
   rise = end.kelvin - start.kelvin
   (lowest, highest) = kelvin_range(samples)
-  if rise < (highest - lowest) / 2.0 - rounding_kelvins { fail Rejection.ends_too_cool }
+  if rise < (highest - lowest) / 2.0 - rounding.kelvins { fail Rejection.ends_too_cool }
 
   // A row that's on the baseline must not end up below it through rounding, whether that's of this
   // arithmetic or of its temperature.
   drift = end.heat_flow - start.heat_flow
-  rounding = heat_flow_rounding(samples) + drift.abs() * (rounding_kelvins / rise)
+  allowance = heat_flow_rounding(samples) + drift.abs() * (rounding.kelvins / rise)
   samples.map(sample => {
     height = sample.heat_flow - (start.heat_flow + drift * ((sample.kelvin - start.kelvin) / rise))
-    if height.abs() <= rounding { 0.0 } else { height }
+    if height.abs() <= allowance { 0.0 } else { height }
   })
 }
 
@@ -64,8 +65,9 @@ pub fn check_ends(samples: [Sample], baseline: Baseline, noise: Noise) {
   heights = above_baseline(samples, baseline)
   peak = heights.max_by(height => height.abs()) else panic("a run has rows")
 
-  // The billionth is for the rounding of the limit, and the last term for that of the baseline.
-  limit = (max(end_percent, noise) / 100.0 + 1e-9) * peak.abs() + heat_flow_rounding(samples)
+  // Both the limit and the baseline are rounded.
+  share = max(end_percent, noise) / 100.0 + rounding.share
+  limit = share * peak.abs() + heat_flow_rounding(samples)
   for i in [0, samples.size - 1] {
     if stands_out(heights[i], limit) { fail Rejection.off_baseline(samples[i].line) }
   }
@@ -74,10 +76,10 @@ pub fn check_ends(samples: [Sample], baseline: Baseline, noise: Noise) {
 // Sets the limits of integration, by putting the tails on the baseline. The peak takes in every row
 // that stands out from the noise, on either side of the baseline, and then runs out to its feet. So
 // a dip is only left out if it's both outside the peak and within the noise. A foot that adds more
-// heat than the noise is a tail too. The billionths are for rounding.
+// heat than the noise is a tail too.
 fn without_tails(samples: [Sample], heights: [F64], noise: Noise) -> List<F64> {
   peak = heights.max_by(height => height.abs()) else return heights
-  limit = peak.abs() * (noise / 100.0) * (1.0 + 1e-9)
+  limit = peak.abs() * (noise / 100.0) * (1.0 + rounding.share)
   first = heights.find_where(height => stands_out(height, limit)) else return heights
   last = heights.find_last_where(height => stands_out(height, limit)) else return heights
 
@@ -86,7 +88,7 @@ fn without_tails(samples: [Sample], heights: [F64], noise: Noise) -> List<F64> {
   while end < heights.size - 1 and heights[end + 1] * peak.sign() > 0.0 { end += 1 }
 
   bare = area(samples, only_rows(heights, first, last))
-  most = (noise / 100.0 + 1e-9) * bare.abs()
+  most = (noise / 100.0 + rounding.share) * bare.abs()
   if (area(samples, only_rows(heights, start, last)) - bare).abs() > most { start = first }
   if (area(samples, only_rows(heights, first, end)) - bare).abs() > most { end = last }
   only_rows(heights, start, end)

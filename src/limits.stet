@@ -1,7 +1,8 @@
 // The limits of integration, and the window of a file's rows that they choose.
 import ./columns { TemperatureUnit }
-import ./export { Sample, rounding_kelvins }
 import ./rejection { Rejection }
+import ./rounding
+import ./sample { Sample }
 
 // Two temperatures, in kelvins.
 pub type Limits { pub readonly from: F64, pub readonly to: F64 }
@@ -40,7 +41,7 @@ pub fn Limits.new(text: Str) -> Limits {
   if not (to > 0.0) { fail Mistake.not_above_absolute_zero(high) }
 
   // One temperature that's written in both units may differ from itself by rounding.
-  if not (from < to and to - from > rounding_kelvins) { fail Mistake.out_of_order(text) }
+  if not (from < to and to - from > rounding.kelvins) { fail Mistake.out_of_order(text) }
   Limits { from, to }
 }
 
@@ -101,8 +102,8 @@ pub fn Limits.window(self, samples: [Sample]) -> [Sample] {
     }
   }
 
-  cold = @from + rounding_kelvins
-  hot = @to - rounding_kelvins
+  cold = @from + rounding.kelvins
+  hot = @to - rounding.kelvins
   start = samples.find_where(row => row.kelvin <= cold) else fail Rejection.misses_limits
   var first = start
   for last in start + 1..samples.size {

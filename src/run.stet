@@ -1,9 +1,10 @@
 // A run that can be trusted. Only this module can make one, and a fit takes nothing else.
 import math
 import sorted
-import ./export { Sample, kelvin_range, rounding_kelvins }
 import ./integrate { Baseline, Integral, Noise, has_ends_near }
 import ./rejection { Rejection }
+import ./rounding
+import ./sample { Sample, kelvin_range }
 
 pub data Point { line: Int, seconds: F64, kelvin: F64, conversion: F64 }
 
@@ -89,8 +90,8 @@ fn check_steps(samples: [Sample]) {
   median = median_step(samples) else return
   for row in 1..samples.size {
     step = step_to(row, samples)
-    if step > jump_share * (highest - lowest) + rounding_kelvins
-        and step > jump_factor * median + rounding_kelvins {
+    if step > jump_share * (highest - lowest) + rounding.kelvins
+        and step > jump_factor * median + rounding.kelvins {
       fail Rejection.temperature_jumps(samples[row].line)
     }
   }
@@ -144,9 +145,9 @@ fn heating_rate(samples: [Sample]) -> F64 {
 
   (lowest, highest) = kelvin_range(samples)
   span = highest - lowest
-  if span < least_span - rounding_kelvins { return 0.0 }
+  if span < least_span - rounding.kelvins { return 0.0 }
 
-  margin = end_share * span + rounding_kelvins
+  margin = end_share * span + rounding.kelvins
   last =
     samples.find_where(row => highest - row.kelvin <= margin) else panic("a row is the highest")
   beginning = samples[..last].find_last_where(row => row.kelvin - lowest <= margin)

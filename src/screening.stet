@@ -1,6 +1,7 @@
 // Decides which runs go on to the fits, once each has been checked on its own.
 import ./rejection { Rejection }
 import ./report { SetAside }
+import ./rounding
 import ./run { Run }
 
 // What became of a file in its own checks.
@@ -46,8 +47,8 @@ fn heat_fault(heat: F64, median: F64?, tolerance: HeatTolerance?) -> Rejection? 
 
   (some(middle), some(percent)) = (median, tolerance) else return none
 
-  // A ratio is right even for heats whose difference would overflow. The billionth is for rounding.
-  is_within = (heat / middle - 1.0).abs() <= percent / 100.0 + 1e-9
+  // A ratio is right even for heats whose difference would overflow.
+  is_within = (heat / middle - 1.0).abs() <= percent / 100.0 + rounding.share
   if is_within { none } else { :stray_heat(heat, middle) }
 }
 

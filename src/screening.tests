@@ -1,4 +1,4 @@
-import ./export { Sample }
+import ./sample { Sample }
 
 // Returns a run of three rows, a second apart, whose heat is just this.
 fn run_with(name: Str, heat: F64) -> Outcome {

@@ -1,5 +1,6 @@
 // The runs that are fitted together.
 import printf
+import ./rounding
 import ./run { Run }
 
 // A rate is clearly below another if it's lower by more than 2% of that one, and a billionth more
@@ -32,12 +33,12 @@ pub fn Refusal.message(self) -> Text {
   }
 }
 
-// Rates are measured, so two runs of one program differ a little. The last digit keeps rounding
-// from separating two that are just 2% apart, such as 14.7 and 15.
-const rate_tolerance = 0.020000001
+// Rates are measured, so two runs of one program differ a little.
+const rate_tolerance = 0.02
 
+// Rounding mustn't separate two that are just 2% apart, such as 14.7 and 15.
 fn is_same_rate(low: F64, high: F64) -> Bool {
-  not (low < high and high - low > rate_tolerance * high)
+  not (low < high and high - low > (rate_tolerance + rounding.share) * high)
 }
 
 pub fn Series.new(accepted: [Run]) -> Series {

@@ -1,8 +1,8 @@
 // Curves and fits for the other tests.
-import ./export { Sample }
 import ./fit { Estimate, Fit }
 import ./models { Model }
 import ./run { Run }
+import ./sample { Sample }
 import ./series { Series }
 
 // Returns a row a minute, from 300 K.
