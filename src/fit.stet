@@ -19,6 +19,12 @@ pub data Fit {
   rms_residual: F64,
 }
 
+// Every model fits E and ln A. Any other parameter has to be one of this model's.
+pub fn Fit.value_of(self, parameter: Parameter) -> F64 {
+  found = @estimates.first_where(estimate => estimate.parameter == parameter)
+  found?.value else panic("the model fits this parameter")
+}
+
 pub fn root_mean_square(numbers: [F64]) -> F64 {
   (math.dot(numbers, numbers) / F64(numbers.size)).sqrt()
 }

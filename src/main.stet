@@ -7,8 +7,8 @@ import ./export { LineCount }
 import ./integrate { Baseline, Noise }
 import ./limits { Choice }
 import ./ranking
-import ./rejection { Rejection }
-import ./report { SetAside }
+import ./rejection { Rejection, SetAside }
+import ./report
 import ./run { Run }
 import ./screening { HeatTolerance, Outcome, Screened, is_stray, screen }
 import ./series { Series }

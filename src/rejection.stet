@@ -1,5 +1,6 @@
 // The reasons for which a run is set aside. Lines and fields are counted from 1.
 import printf
+import ./numbers { rough_text, value_text }
 
 pub type Rejection =
   | unreadable(reason: Text)
@@ -28,11 +29,6 @@ pub type Rejection =
   | off_baseline(line: Int)
   | stray_heat(heat: F64, median: F64)
 
-fn rounded(number: F64) -> Text { printf.format_double(number, 'g', 3) }
-
-// Prints a heat or a parameter, here and in the report's tables.
-pub fn value_text(value: F64) -> Text { printf.format_double(value, 'g', 6) }
-
 pub fn Rejection.message(self) -> Text {
   match self {
     :unreadable(reason) => "it can't be read: {reason}"
@@ -52,14 +48,14 @@ pub fn Rejection.message(self) -> Text {
     :no_time_passes => "every row has the same time"
     :too_large => "its numbers are too large to compute with"
     :temperature_jumps(line) => "line {line}: the temperature jumps"
-    :rate_not_positive(rate) => "its heating rate, {rounded(rate)} K/min, isn't positive"
+    :rate_not_positive(rate) => "its heating rate, {rough_text(rate)} K/min, isn't positive"
     :no_ramp => "no heating ramp was found, perhaps because it cools"
     :ends_too_cool => "it ends too cool for a linear baseline"
     :no_peak => "there's no net heat between the curve and the baseline"
     :conversion_decreases(line, amount) =>
-      "line {line}: the conversion decreases, by {rounded(amount)}"
+      "line {line}: the conversion decreases, by {rough_text(amount)}"
     :conversion_above_one(line, amount) =>
-      "line {line}: the conversion goes above one, by {rounded(amount)}"
+      "line {line}: the conversion goes above one, by {rough_text(amount)}"
     :off_baseline(line) => "line {line}: the curve is off its baseline, so the peak may be cut off"
     :stray_heat(heat, median) =>
       "its heat, {value_text(heat)}, is too far from the median, {value_text(median)}"
@@ -68,4 +64,11 @@ pub fn Rejection.message(self) -> Text {
 
 pub fn Rejection.may_be_noise(self) -> Bool {
   self is :conversion_decreases(_, amount) | :conversion_above_one(_, amount) and amount < 0.01
+}
+
+// A file that isn't fitted, and why.
+pub data SetAside { name: Text, rejection: Rejection }
+
+pub fn SetAside.message(self) -> Text {
+  printf.replace_control_chars("{@name} is set aside: {@rejection.message()}")
 }

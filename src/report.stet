@@ -1,17 +1,11 @@
 // Lays out the results as text columns.
-import printf
 import unicode { Align }
 import ./fit { Estimate, Fit, root_mean_square }
+import ./numbers { fraction_text, prefactor_text, rate_text, rough_text, value_text }
 import ./ranking { Ranking, score }
-import ./rejection { Rejection, value_text }
+import ./rejection { SetAside }
 import ./run { Run }
-import ./series { Series, rate_text }
-
-pub data SetAside { name: Text, rejection: Rejection }
-
-pub fn SetAside.message(self) -> Text {
-  printf.replace_control_chars("{@name} is set aside: {@rejection.message()}")
-}
+import ./series { Series }
 
 // The columns at the positions in `words` are aligned left, and those that hold numbers right.
 fn columns(heading: List<Text>, rows: [List<Text>], words: [Int]) -> Text {
@@ -40,7 +34,7 @@ fn rms_text(rms_residual: F64) -> Text { (F64(score(rms_residual)) / 1e4).to_fix
 
 fn warning(fit: Fit) -> Text {
   if not fit.has_converged { return "didn't converge" }
-  if fit.estimates[0].value <= 0.0 { "E isn't positive" } else { "" }
+  if fit.value_of(:energy) <= 0.0 { "E isn't positive" } else { "" }
 }
 
 spec fn is_row_for(row: [Text], rank: Int, fit: Fit) -> Bool {
@@ -79,18 +73,8 @@ fn ranking_section(series: Series, ranking: Ranking) -> Text {
 }
 
 fn estimate_row(estimate: Estimate) -> List<Text> {
-  error = estimate.standard_error.map(size => printf.format_double(size, 'g', 3))
+  error = estimate.standard_error.map(rough_text)
   [estimate.parameter.label, value_text(estimate.value), error else "undetermined"]
-}
-
-// A prefactor that a float can't hold to full precision is left as a power of e.
-fn prefactor_text(ln_prefactor: F64) -> Text {
-  prefactor = ln_prefactor.exp()
-  if F64.smallest_normal() <= prefactor <= F64.max_value() {
-    printf.format_double(prefactor, 'e', 3)
-  } else {
-    "exp({printf.format_double(ln_prefactor, 'g', 6)})"
-  }
 }
 
 fn fit_section(rank: Int, fit: Fit) -> Text {
@@ -99,7 +83,7 @@ fn fit_section(rank: Int, fit: Fit) -> Text {
   var text = "{rank}. {fit.model.code}: {fit.model.title}, f(a) = {fit.model.formula}\n"
   if not warning(fit).is_empty() { text += "Don't rely on this fit: {warning(fit)}\n" }
   text += columns(["parameter", "value", "standard error"], fit.estimates.map(estimate_row), [0])
-  text += "prefactor A: {prefactor_text(fit.estimates[1].value)} 1/s\n"
+  text += "prefactor A: {prefactor_text(fit.value_of(:ln_prefactor))} 1/s\n"
   correlation = fit.correlation.map(value => value.to_fixed(6)) else "undetermined"
   text + "correlation of E and ln A: {correlation}\n"
 }
@@ -115,9 +99,6 @@ fn tenths(run: Run) -> List<Int> {
 
   positions
 }
-
-// Adding 0 turns a negative zero into a plain one.
-fn fraction_text(fraction: F64) -> Text { (fraction.round_to(6) + 0.0).to_fixed(6) }
 
 fn residuals_section(series: Series, fits: [Fit], has_all_rows: Bool) -> Text {
   var heading: List<Text> = ["K/min", "line", "K", "conversion"], rows = List<List<Text>>()

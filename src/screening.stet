@@ -1,6 +1,5 @@
 // Decides which runs go on to the fits, once each has been checked on its own.
-import ./rejection { Rejection }
-import ./report { SetAside }
+import ./rejection { Rejection, SetAside }
 import ./rounding
 import ./run { Run }
 

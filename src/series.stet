@@ -1,5 +1,5 @@
 // The runs that are fitted together.
-import printf
+import ./numbers { rate_text }
 import ./rounding
 import ./run { Run }
 
@@ -22,8 +22,6 @@ pub type Series { pub readonly runs: List<Run> }
   }
 
 pub type Refusal = too_few_rates(count: Int) | repeated_rate(rate: F64, first: Text, second: Text)
-
-pub fn rate_text(rate: F64) -> Text { printf.format_double(rate, 'g', 4) }
 
 pub fn Refusal.message(self) -> Text {
   match self {
