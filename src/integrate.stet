@@ -73,39 +73,71 @@ pub fn check_ends(samples: [Sample], baseline: Baseline, noise: Noise) {
   }
 }
 
-// Sets the limits of integration, by putting the tails on the baseline. The peak takes in every row
-// that stands out from the noise, on either side of the baseline, and then runs out to its feet. So
-// a dip is only left out if it's both outside the peak and within the noise. A foot that adds more
-// heat than the noise is a tail too.
+// The positions of the first and the last of some neighboring rows.
+data Extent { first: Int, last: Int }
+
+// Puts the tails on the baseline, so that only the peak and its feet add heat. A foot that adds too
+// much is a tail too, and each is judged without the other.
 fn without_tails(samples: [Sample], heights: [F64], noise: Noise) -> List<F64> {
-  peak = heights.max_by(height => height.abs()) else return heights
-  limit = peak.abs() * (noise / 100.0) * (1.0 + rounding.share)
-  first = heights.find_where(height => stands_out(height, limit)) else return heights
-  last = heights.find_last_where(height => stands_out(height, limit)) else return heights
+  top = heights.max_by(height => height.abs()) else return heights
+  peak = peak_of(heights, top, noise) else return heights
+  feet = out_to_feet(peak, heights, top)
 
-  var start = first, end = last
-  while start > 0 and heights[start - 1] * peak.sign() > 0.0 { start -= 1 }
-  while end < heights.size - 1 and heights[end + 1] * peak.sign() > 0.0 { end += 1 }
+  bare = heat_of_rows(peak, samples, heights)
+  with_first_foot = heat_of_rows(Extent { ..peak, first: feet.first }, samples, heights)
+  with_last_foot = heat_of_rows(Extent { ..peak, last: feet.last }, samples, heights)
+  kept = Extent {
+    first: if adds_too_much(with_first_foot, bare, noise) { peak.first } else { feet.first },
+    last: if adds_too_much(with_last_foot, bare, noise) { peak.last } else { feet.last },
+  }
 
-  bare = area(samples, only_rows(heights, first, last))
-  most = (noise / 100.0 + rounding.share) * bare.abs()
-  if (area(samples, only_rows(heights, start, last)) - bare).abs() > most { start = first }
-  if (area(samples, only_rows(heights, first, end)) - bare).abs() > most { end = last }
-  only_rows(heights, start, end)
+  only_rows(kept, heights)
 }
 
-fn only_rows(heights: [F64], first: Int, last: Int) -> List<F64> {
-  List.filled_by(heights.size, i => if first <= i <= last { heights[i] } else { 0.0 })
+// The peak takes in every row that stands out from the noise, on either side of the baseline. So a
+// dip is only left out if it's both outside the peak and within the noise.
+fn peak_of(heights: [F64], top: F64, noise: Noise) -> Extent? {
+  limit = top.abs() * (noise / 100.0) * (1.0 + rounding.share)
+  first = try heights.find_where(height => stands_out(height, limit))
+  last = try heights.find_last_where(height => stands_out(height, limit))
+  Extent { first, last }
 }
 
-fn area(samples: [Sample], heights: [F64]) -> F64 {
-  var total = 0.0
-  for i in 1..samples.size { total += trapezoid_before(i, samples, heights) }
-  total
+// A foot goes on from the peak for as long as it stays on the same side of the baseline as the top.
+fn out_to_feet(peak: Extent, heights: [F64], top: F64) -> Extent {
+  var first = peak.first, last = peak.last
+  while first > 0 and heights[first - 1] * top.sign() > 0.0 { first -= 1 }
+  while last < heights.size - 1 and heights[last + 1] * top.sign() > 0.0 { last += 1 }
+  Extent { first, last }
 }
 
-fn trapezoid_before(row: Int, samples: [Sample], heights: [F64]) -> F64 {
-  (heights[row - 1] + heights[row]) / 2.0 * (samples[row].seconds - samples[row - 1].seconds)
+// `bare` is the heat without either foot.
+fn adds_too_much(with_foot: F64, bare: F64, noise: Noise) -> Bool {
+  (with_foot - bare).abs() > (noise / 100.0 + rounding.share) * bare.abs()
+}
+
+fn only_rows(extent: Extent, heights: [F64]) -> List<F64> {
+  List.filled_by(heights.size, i => if extent.first <= i <= extent.last { heights[i] } else { 0.0 })
+}
+
+// Returns the run's heat if all its other rows were on the baseline.
+fn heat_of_rows(extent: Extent, samples: [Sample], heights: [F64]) -> F64 {
+  running_areas(samples, only_rows(extent, heights))[samples.size - 1]
+}
+
+// Returns the area up to each row, by the trapezoid rule.
+fn running_areas(samples: [Sample], heights: [F64]) -> List<F64> {
+  require samples.size > 0
+
+  claim result.size == samples.size and result[0] == 0.0
+
+  var areas = List.filled(samples.size, 0.0), total = 0.0
+  for i in 1..samples.size {
+    total += (heights[i - 1] + heights[i]) / 2.0 * (samples[i].seconds - samples[i - 1].seconds)
+    areas[i] = total
+  }
+
+  areas
 }
 
 // A NaN stands out, so that an overflow is still noticed.
@@ -120,29 +152,8 @@ pub data Integral {
   conversions: List<F64>,  // the share of it that's been passed at each row
 }
 
-// Integrates by the trapezoid rule. The sign cancels in a share, so a peak may point up or down.
-fn trapezoids(samples: [Sample], heights: [F64]) -> Integral {
-  require samples.size > 0
-
-  claim if succeeds { result.heat.is_finite() and result.heat != 0.0 }
-  claim if succeeds {
-    result.conversions.size == samples.size and goes_from_zero_to_one(result.conversions)
-  }
-
-  var areas: List<F64> = [0.0], total = 0.0
-  for i in 1..samples.size {
-    invariant areas.size == i and areas[0] == 0.0 and identical(areas[i - 1], total)
-
-    total += trapezoid_before(i, samples, heights)
-    areas.push(total)
-  }
-
-  if not total.is_finite() { fail Rejection.too_large }
-  if total == 0.0 { fail Rejection.no_peak }
-  Integral { heat: total, conversions: areas.map(passed => passed / total) }
-}
-
-// Between its ends, nothing here keeps the conversion rising or below one.
+// The sign cancels in a share, so a peak may point up or down. Between its ends, nothing here keeps
+// the conversion rising or below one.
 pub fn integral(samples: [Sample], baseline: Baseline, noise: Noise = 0.0) -> Integral {
   require samples.size > 0
 
@@ -151,5 +162,10 @@ pub fn integral(samples: [Sample], baseline: Baseline, noise: Noise = 0.0) -> In
     result.conversions.size == samples.size and goes_from_zero_to_one(result.conversions)
   }
 
-  trapezoids(samples, without_tails(samples, above_baseline(samples, baseline), noise))
+  heights = without_tails(samples, above_baseline(samples, baseline), noise)
+  areas = running_areas(samples, heights)
+  heat = areas[samples.size - 1]
+  if not heat.is_finite() { fail Rejection.too_large }
+  if heat == 0.0 { fail Rejection.no_peak }
+  Integral { heat, conversions: areas.map(passed => passed / heat) }
 }
