@@ -1,11 +1,11 @@
-import ./synthetic { Method, OnePercent, RampRate, plateau, ramp }
-import ./wording { cut_off_at, jump_reason }
+import ./synthetic { Hundredths, Method, OnePercent, RampRate, Reading, as_exported, ramp }
+import ./wording { cut_off_at }
 
 const peak = [0.0, 2.0, 4.0, 2.0, 0.0]
 
 fn accept(samples: [Sample]) -> Run { Run("a.csv", samples, :zero) }
 
-fn reason(samples: [Sample], baseline: Baseline = :zero, noise: Noise = 0.0) -> Text {
+pub fn reason(samples: [Sample], baseline: Baseline = :zero, noise: Noise = 0.0) -> Text {
   _ = Run("a.csv", samples, baseline, noise) catch rejection { return rejection.message() }
   "accepted"
 }
@@ -125,9 +125,7 @@ test "however a straight ramp is held, its rate is the ramp's" (
   expect run.rate.is_near(rate, 1e-6)
 }
 
-// The rule for the rate, in whole seconds and hundredths of a degree, so that nothing is rounded.
-data Reading { seconds: Int, hundredths: Int }
-
+// The rule for the rate, in exact arithmetic.
 fn exact_slope(rows: [Reading]) -> F64 {
   time = rows.sum(row => row.seconds)
   rise = rows.sum(row => (rows.size * row.seconds - time) * row.hundredths)
@@ -160,7 +158,6 @@ fn exact_rate(rows: [Reading]) -> F64? {
 // With these few levels, rows are often just 5% of the span from one end of it.
 type Level = Int where 0 <= it <= 20
 type LevelSize = Int where 1 <= it <= 2000
-type Hundredths = Int where -15_000 <= it <= 80_000
 type Pause = Int where 0 <= it <= 3
 
 test "any temperatures give the rate that exact arithmetic does" (
@@ -184,15 +181,6 @@ test "any temperatures give the rate that exact arithmetic does" (
     expect accept(samples) fails Rejection.rate_not_positive(_)
     expect exact_slope(rows) <= 0.0 and measured_rate(samples).is_near(exact_slope(rows), 1e-6)
   }
-}
-
-fn as_exported(rows: [Reading]) -> List<Sample> {
-  List.filled_by(rows.size, i => Sample {
-    line: i + 1,
-    seconds: F64(rows[i].seconds),
-    kelvin: F64(rows[i].hundredths) / 100.0 + 273.15,
-    heat_flow: plateau(i, rows.size),
-  })
 }
 
 test "a row that's just 5% of the span from an end is within it, at any temperature" {
@@ -280,83 +268,4 @@ test "ending too cool comes after the reasons about the rate, and before those a
 
   rows = [(0, 0), (10, each(0, -1)), (20, each(0, 4)), (0, 0)]
   expect reason(on_sloping_baseline(rows, 0, 100, 0, 0), :linear) == too_cool
-}
-
-// The rule for a jump, in hundredths of a degree, so that nothing is rounded. Returns its line.
-fn exact_jump(rows: [Reading]) -> Int? {
-  levels = rows.map(row => row.hundredths).sorted()
-  span = levels[levels.size - 1] - levels[0]
-  steps = List.filled_by(rows.size - 1, i => (rows[i + 1].hundredths - rows[i].hundredths).abs())
-  moves = steps.filter(step => step != 0).sorted()
-  if moves.is_empty() { return none }
-
-  twice_median = moves[(moves.size - 1) / 2] + moves[moves.size / 2]
-  steps.find_where(step => 20 * step > span and step > 10 * twice_median).map(at => at + 2)
-}
-
-// Returns a row a minute, with these changes in temperature between them.
-fn stepping(lowest: Int, steps: [Int]) -> List<Reading> {
-  List.filled_by(steps.size + 1, i => {
-    Reading { seconds: 60 * i, hundredths: lowest + steps[..i].sum() }
-  })
-}
-
-// Most steps are small, and a large one is often just 20 times their median.
-type SmallStep = Int where -1 <= it <= 3
-type LargeStep = Int where -7 <= it <= 7
-type Repeats = Int where 1 <= it <= 60
-type StepSize = Int where 1 <= it <= 50
-type Step = small(SmallStep, Repeats) | large(LargeStep)
-
-test "any temperatures are set aside at just the jump that exact arithmetic finds" (
-  drawn: List<Step>,
-  lowest: Hundredths,
-  size: StepSize,
-) {
-  steps = drawn.first_items(20).flat_map(step => match step {
-    :small(by, repeats) => List.filled(repeats, by * size)
-    :large(by) => List.filled(1, 10 * by * size)
-  })
-
-  if steps.size < 2 { return }
-
-  // It begins hot enough that no fall can reach absolute zero.
-  rows = stepping(lowest + 70_000, steps)
-  if exact_jump(rows) is some(line) {
-    expect reason(as_exported(rows)) == jump_reason(line)
-  } else {
-    expect not reason(as_exported(rows)).contains("jumps")
-  }
-}
-
-type RampRow = Int where 0 <= it <= 200
-type Stray = Int where 2_200 <= it <= 25_000
-
-// The ramp has a row at each degree from 0 to 200 °C.
-test "no stray reading or gap of 22 K or more reaches a fit, wherever it is" (
-  at: RampRow,
-  by: Stray,
-  baseline: Baseline,
-) {
-  var rows = stepping(0, List.filled(200, 100))
-  if each(:stray, :gap) == Fault.stray {
-    rows[at].hundredths += each(by, -by)
-    expect reason(as_exported(rows), baseline) == jump_reason(max(at, 1) + 1)
-  } else if 0 < at < 177 {
-    // At least four rows are left. With three, the gap would be half of the median.
-    rows.remove_range(at, min(at + by / 100, 198))
-    expect reason(as_exported(rows), baseline) == jump_reason(at + 1)
-  }
-}
-
-type Fault = stray | gap
-
-// The first has a step of just 20 times the median, and the second one of just 5% of the span.
-test "a step that's just on either limit isn't a jump, at any temperature" {
-  (small, count, large) = each((7, 30, 140), (1, 570, 30))
-  for lowest in -15_000..80_000 by 997 {
-    expect reason(as_exported(stepping(lowest, List.filled(count, small) + [large]))) == "accepted"
-    expect reason(as_exported(stepping(lowest, List.filled(count, small) + [large + 1])))
-      == jump_reason(count + 2)
-  }
 }

@@ -20,6 +20,19 @@ pub fn plateau(row: Int, rows: Int) -> F64 {
   if 0 < row < rows - 1 { 1.0 } else { 0.0 }
 }
 
+// A row in whole seconds and hundredths of a degree Celsius, so that nothing is rounded.
+pub data Reading { seconds: Int, hundredths: Int }
+pub type Hundredths = Int where -15_000 <= it <= 80_000
+
+pub fn as_exported(rows: [Reading]) -> List<Sample> {
+  List.filled_by(rows.size, i => Sample {
+    line: i + 1,
+    seconds: F64(rows[i].seconds),
+    kelvin: F64(rows[i].hundredths) / 100.0 + 273.15,
+    heat_flow: plateau(i, rows.size),
+  })
+}
+
 // One percent of a peak's height, in millionths of the heat flow's unit, so that the file's numbers
 // are decimals.
 pub type OnePercent = Int where -100_000 <= it <= 100_000 and it != 0
