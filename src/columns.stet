@@ -1,19 +1,7 @@
 // Works out which column of an export holds what, and in which unit.
 import unicode
 import ./rejection { Rejection }
-
-pub table TimeUnit | seconds: F64 | spellings: Str {
-  min              | 60.0         | "min mins minute minutes"
-  s                | 1.0          | "s sec secs second seconds"
-}
-
-pub table TemperatureUnit | zero_in_kelvin: F64 | spellings: Str {
-  celsius                 | 273.15              | "c degc celsius"
-  kelvin                  | 0.0                 | "k kelvin"
-}
-
-// A unit is none if nothing has given it. The rows are then read in minutes, or in °C.
-pub data Units { time: TimeUnit? = none, temperature: TemperatureUnit? = none }
+import ./units { Dimension, Units }
 
 // How many fields a row has, and the positions of the three that are used.
 pub data Columns { width: Size, time: Size, temperature: Size, heat_flow: Size, units: Units }
@@ -34,7 +22,7 @@ fn kind_of(c: Char) -> CharKind {
 // º is typed for a degree sign, and Â° and ø are those of UTF-8 and DOS, taken for Latin-1.
 const look_alikes = [("º", "°"), ("Â°", "°"), ("ø", "°"), ("∆", "Δ")]
 
-fn normalized(name: Str) -> Text {
+pub fn normalized(name: Str) -> Text {
   var text = Text(name)
   for (written, meant) in look_alikes { text = text.replace(written, meant) }
   unicode.nfkc(text)
@@ -50,6 +38,13 @@ fn words_of(name: Str) -> List<Text> {
 fn means_time(word: Str) -> Bool { word == "t" or word.lower_ascii() == "time" }
 
 fn means_temperature(word: Str) -> Bool { word == "T" or word.lower_ascii().starts_with("temp") }
+
+fn means(word: Str, dimension: Dimension) -> Bool {
+  match dimension {
+    :time => means_time(word)
+    :temperature => means_temperature(word)
+  }
+}
 
 fn names_heat_flow(words: [Text]) -> Bool {
   words.join("").lower_ascii().contains("heatflow")
@@ -68,10 +63,10 @@ const temperature_names = ["temperature", "température", "temperatura", "temper
 
 // A unit is the last word of a name, unless that word is the quantity itself. A word that only
 // begins with the temperature's name, such as TempK, has its unit in the rest.
-fn unit_word(words: [Text], means_quantity: fn(Str) -> Bool) -> Text? {
+fn unit_word(words: [Text], dimension: Dimension) -> Text? {
   last = try words.last()
   word = unicode.lower(last)
-  if not means_quantity(last) { return word }
+  if not means(last, dimension) { return word }
 
   name = try temperature_names.first_where(name => word.starts_with(name))
   if word == name { none } else { Text(word.trim_prefix(name)) }
@@ -84,20 +79,12 @@ fn has_number_in_unit(name: Str) -> Bool {
   chars[opening..].any(c => unicode.is_digit(c))
 }
 
-const marks = ascii_set(" \t\"'#.")
-
-// A unit is still alone in quotes, after a comment's #, or with the marks of °K and sec.
-pub fn is_just_unit(text: Str, spellings: Str) -> Bool {
-  spellings.words().has(unicode.lower(normalized(text).trim_chars(marks).trim_prefix("°")))
-}
-
-const opening_brackets = ascii_set("([\{")
-const closing_brackets = ascii_set(")]}")
-
-pub fn has_unit_in_brackets(text: Str, spellings: Str) -> Bool {
-  normalized(text).split_in(opening_brackets)[1..].any(rest => {
-    rest.find_in(closing_brackets) is some(end) and is_just_unit(rest[..end], spellings)
-  })
+// Returns the units with the one that this column's name states, if it states any. Returns none if
+// that unit isn't known.
+fn with_unit_of(name: Str, dimension: Dimension, units: Units) -> Units? {
+  if has_number_in_unit(name) { return none }
+  word = unit_word(words_of(name), dimension) else return units
+  units.with_unit(dimension, word)
 }
 
 fn only_column(
@@ -114,8 +101,8 @@ fn only_column(
   names.find_where(name => is_match(name)) else fail Rejection.missing_column(line, quantity)
 }
 
-// Reads a header. A unit that it states takes the place of the one in `assumed`.
-pub fn from_header(names: [Str], line: Int, assumed: Units) -> Columns {
+// Reads a header. A unit that it states takes the place of the one that an option gave.
+pub fn from_header(names: [Str], line: Int, given: Units) -> Columns {
   // Each quantity's column is the only one that names it.
   claim if succeeds { result.width == names.size }
   claim if succeeds {
@@ -135,20 +122,12 @@ pub fn from_header(names: [Str], line: Int, assumed: Units) -> Columns {
     fail Rejection.shared_column(line)
   }
 
-  var units = assumed
-  if has_number_in_unit(names[time]) { fail Rejection.unknown_unit(line, names[time]) }
-  if unit_word(words[time], means_time) is some(word) {
-    units.time = TimeUnit.all.first_where(unit => unit.spellings.words().has(word))
-      else fail Rejection.unknown_unit(line, names[time])
-  }
-
-  if has_number_in_unit(names[temperature]) {
-    fail Rejection.unknown_unit(line, names[temperature])
-  }
-
-  if unit_word(words[temperature], means_temperature) is some(word) {
-    units.temperature = TemperatureUnit.all.first_where(unit => unit.spellings.words().has(word))
-      else fail Rejection.unknown_unit(line, names[temperature])
+  var units = given
+  for (dimension, name) in [
+    (Dimension.time, names[time]),
+    (Dimension.temperature, names[temperature]),
+  ] {
+    units = with_unit_of(name, dimension, units) else fail Rejection.unknown_unit(line, name)
   }
 
   Columns { width: names.size, time, temperature, heat_flow, units }

@@ -12,7 +12,7 @@ test "columns are found by their names, in any order" {
     == Columns { width: 4, time: 3, temperature: 2, heat_flow: 1, units: usual }
 }
 
-test "a header's units take the place of the assumed ones" {
+test "a header's units take the place of the given ones" {
   expect header("Time (s),Sample Temperature [K],Heat Flow (W/g)").units == si
   expect from_header(["time_min", "temp_degC", "HF"], 1, si).units == usual
   expect from_header(["Time", "Temperature", "HeatFlow"], 1, si).units == si
@@ -31,8 +31,8 @@ test "a header that leaves a doubt is rejected" {
 }
 
 // Returns the units that these names are read in, or none if they're rejected.
-fn units_of(time: Str, temperature: Str, assumed: Units) -> Units? {
-  some(from_header([time, temperature, "DSC"], 1, assumed).units) catch _ { none }
+fn units_of(time: Str, temperature: Str, given: Units) -> Units? {
+  some(from_header([time, temperature, "DSC"], 1, given).units) catch _ { none }
 }
 
 // Latin-1, Greek, Cyrillic, kana, Chinese and Korean. º and ø are left out, as degree signs.
@@ -69,12 +69,12 @@ test "a degree sign is read however it's written" {
   expect units_of("t (min)", name, si) == usual
 }
 
-test "the temperature's unit is read the same with or without a space before it" (assumed: Units) {
+test "the temperature's unit is read the same with or without a space before it" (given: Units) {
   name = each("Temp", "temp", "TEMP", "Temperature", "Température", "Temperatur", "Temperatura")
-  expect units_of("t", name, assumed) == assumed
+  expect units_of("t", name, given) == given
 
   for unit in ["C", "c", "DegC", "Celsius", "K", "k", "Kelvin", "F", "f", "DegF", "R", "mK"] {
-    expect units_of("t", "{name}{unit}", assumed) == units_of("t", "{name} {unit}", assumed)
+    expect units_of("t", "{name}{unit}", given) == units_of("t", "{name} {unit}", given)
   }
 }
 

@@ -1,10 +1,12 @@
 // Reads the text that a calorimeter exports.
-import ./columns { Columns, TemperatureUnit, TimeUnit, Units }
+import ./columns { Columns }
+import ./doubts { check_units, leaves_no_doubt, names_first_doubt }
 import ./rejection { Rejection }
 import ./rows {
   Row, Separator, fields_of, has_no_number, is_header, is_row, separator_of, table_of,
 }
 import ./sample { Sample }
+import ./units { Units }
 
 spec fn are_numbers(fields: [Str]) -> Bool {
   every field in fields { not field.is_empty() and field.to_float() is not none }
@@ -113,8 +115,8 @@ fn read_sample(fields: [Str], layout: Columns, line: Int) -> Sample {
   numbers = read_numbers(fields, layout.width, line)
   Sample {
     line,
-    seconds: numbers[layout.time] * (layout.units.time else :min).seconds,
-    kelvin: numbers[layout.temperature] + (layout.units.temperature else :celsius).zero_in_kelvin,
+    seconds: layout.units.to_seconds(numbers[layout.time]),
+    kelvin: layout.units.to_kelvin(numbers[layout.temperature]),
     heat_flow: numbers[layout.heat_flow],
   }
 }
@@ -179,83 +181,18 @@ spec fn names_first_skipped_row(reason: Rejection, lines: [Str], first: Row?) ->
     and every i in 0..line - 1 { not looks_like_row(lines[i], first) }
 }
 
-// A line above the rows may have a separator of its own. But spaces only separate its fields if
-// they do the rows', or any remark about 500 K would count.
-fn states_unit(text: Str, separator: Separator, spellings: Str) -> Bool {
-  own = separator_of(text)
-  columns.has_unit_in_brackets(text, spellings)
-    or separator.fields(text).any(field => columns.is_just_unit(field, spellings))
-    or (own != :spaces and own.fields(text).any(field => columns.is_just_unit(field, spellings)))
-}
-
-fn doubts_time(text: Str, separator: Separator, units: Units) -> Bool {
-  units.time is none and states_unit(text, separator, TimeUnit.s.spellings)
-}
-
-fn doubts_temperature(text: Str, separator: Separator, units: Units) -> Bool {
-  units.temperature is none and states_unit(text, separator, TemperatureUnit.kelvin.spellings)
-}
-
-// The reason names the first line that puts the time's unit in doubt, or else the temperature's.
-spec fn names_first_doubt(
-  reason: Rejection,
-  lines: [Str],
-  separator: Separator,
-  units: Units,
-) -> Bool {
-  :units_in_doubt(line, option) = reason else return false
-  if not (1 <= line <= lines.size) { return false }
-
-  if option == "--time-unit" {
-    doubts_time(lines[line - 1], separator, units)
-      and every i in 0..line - 1 { not doubts_time(lines[i], separator, units) }
-  } else {
-    option == "--temperature-unit"
-      and doubts_temperature(lines[line - 1], separator, units)
-      and (every i in 0..line - 1 { not doubts_temperature(lines[i], separator, units) })
-      and (every text in lines { not doubts_time(text, separator, units) })
-  }
-}
-
-spec fn leaves_no_doubt(lines: [Str], separator: Separator, units: Units) -> Bool {
-  every text in lines {
-    (units.time is not none or not states_unit(text, separator, TimeUnit.s.spellings))
-      and (units.temperature is not none
-        or not states_unit(text, separator, TemperatureUnit.kelvin.spellings))
-  }
-}
-
-// `lines` are all those above a file's first row of numbers.
-fn check_units(lines: [Str], separator: Separator, units: Units) {
-  claim succeeds == leaves_no_doubt(lines, separator, units)
-  claim if fails reason { names_first_doubt(reason, lines, separator, units) }
-
-  if lines.find_where(text => doubts_time(text, separator, units)) is some(index) {
-    fail Rejection.units_in_doubt(index + 1, "--time-unit")
-  }
-
-  if lines.find_where(text => doubts_temperature(text, separator, units)) is some(index) {
-    fail Rejection.units_in_doubt(index + 1, "--temperature-unit")
-  }
-}
-
-spec fn layout_of(first: Row, assumed: Units) -> Columns fails Rejection {
+spec fn layout_of(first: Row, given: Units) -> Columns fails Rejection {
   if is_header(first) {
-    columns.from_header(fields_of(first, first), first.line, assumed)
+    columns.from_header(fields_of(first, first), first.line, given)
   } else {
-    Columns { width: 3, time: 0, temperature: 1, heat_flow: 2, units: assumed }
+    Columns { width: 3, time: 0, temperature: 1, heat_flow: 2, units: given }
   }
 }
 
 // The first row is a header if it has no number in it. It then has to name the columns, so a
 // spoiled row can't pass for one. In its file, the text comes after the `skipped` lines of
 // `preamble`.
-pub fn parse(
-  text: Str,
-  assumed: Units,
-  skipped: LineCount = 0,
-  preamble: Str = "",
-) -> List<Sample> {
+pub fn parse(text: Str, given: Units, skipped: LineCount = 0, preamble: Str = "") -> List<Sample> {
   spec all_rows = renumbered(table_of(text.lines()), skipped)
   spec data_rows = if all_rows.size > 0 and is_header(all_rows[0]) {
     all_rows[1..]
@@ -273,7 +210,7 @@ pub fn parse(
   // Every row but a header becomes a sample, with its own line and numbers.
   claim if succeeds { result.size == data_rows.size }
   claim if succeeds and all_rows.size > 0 {
-    layout_of(all_rows[0], assumed) returns layout and every i, row in data_rows {
+    layout_of(all_rows[0], given) returns layout and every i, row in data_rows {
       result[i].line == row.line and has_numbers_of(result[i], fields_of(row, all_rows[0]), layout)
     }
   }
@@ -286,12 +223,12 @@ pub fn parse(
   }
 
   claim if succeeds and all_rows.size > 0 {
-    layout_of(all_rows[0], assumed) returns layout
+    layout_of(all_rows[0], given) returns layout
       and leaves_no_doubt(above, separator_of(all_rows[0].text), layout.units)
   }
 
   // With a sound preamble and header, a file is only rejected for a bad row or a unit in doubt.
-  claim if fails reason and not skips_a_row and layout_of(all_rows[0], assumed) returns layout {
+  claim if fails reason and not skips_a_row and layout_of(all_rows[0], given) returns layout {
     names_first_bad_row(reason, data_rows, separator_of(all_rows[0].text), layout)
       or names_first_doubt(reason, above, separator_of(all_rows[0].text), layout.units)
   }
@@ -304,9 +241,9 @@ pub fn parse(
   first = rows.first() else return []
   separator = separator_of(first.text)
   layout = if has_header {
-    columns.from_header(separator.fields(first.text), first.line, assumed)
+    columns.from_header(separator.fields(first.text), first.line, given)
   } else {
-    columns.without_header(assumed)
+    columns.without_header(given)
   }
 
   body = if has_header { rows[1..] } else { rows[..] }

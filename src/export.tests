@@ -1,3 +1,5 @@
+import ./units { TemperatureUnit, TimeUnit }
+
 fn read_rows(text: Str) -> List<Sample> { parse(text, Units {}) }
 
 test "columns may be separated by commas, semicolons, tabs or spaces" {
@@ -86,11 +88,11 @@ fn Header.arrange(self, fields: [Text]) -> List<Text> { fields[@turn..] + fields
 
 test "an export is read back as it was written" (
   header: Header?,
-  assumed: Units,
+  given: Units,
   rows: List<Written>,
 ) {
   between = each(",", "; ", "\t", "  ")
-  units = header.map(it => Units { time: it.time, temperature: it.temperature }) else assumed
+  units = header.map(it => Units { time: it.time, temperature: it.temperature }) else given
   var lines = List<Text>(), expected = List<Sample>()
   if header is some(it) { lines.push(it.arrange(it.names()).join(between)) }
   for row in rows {
@@ -106,7 +108,7 @@ test "an export is read back as it was written" (
     })
   }
 
-  expect parse(lines.join(each("\n", "\r\n")), assumed) == expected
+  expect parse(lines.join(each("\n", "\r\n")), given) == expected
 }
 
 test "a first row with a number in it is never a header" {
@@ -128,8 +130,8 @@ table Comment  | text: Str                                    | names_all: Bool 
   numbers      | "1,2,3"                                      | false
 }
 
-fn outcome(lines: [Text], assumed: Units) -> Text {
-  "{parse(lines.join("\n"), assumed)}" catch rejection { rejection.message() }
+fn outcome(lines: [Text], given: Units) -> Text {
+  "{parse(lines.join("\n"), given)}" catch rejection { rejection.message() }
 }
 
 test "only the last comment that names every quantity counts, and only for want of a header" (
@@ -138,7 +140,7 @@ test "only the last comment that names every quantity counts, and only for want 
   time: TimeUnit,
   temperature: TemperatureUnit,
 ) {
-  assumed = Units { time, temperature }  // So no comment can put them in doubt.
+  given = Units { time, temperature }  // So no comment can put them in doubt.
   between = each(",", "\t", " ")
   has_header = each(false, true)
   first_row = (if has_header { ["T", "t", "q"] } else { ["4", "5", "6"] }).join(between)
@@ -153,7 +155,7 @@ test "only the last comment that names every quantity counts, and only for want 
 
   written += [first_row] + after.map(comment => "# {comment.text}") + [last_row]
   meant += [first_row] + after.map(_ => Text("")) + [last_row]
-  expect outcome(written, assumed) == outcome(meant, assumed)
+  expect outcome(written, given) == outcome(meant, given)
 }
 
 test "a preamble is its first lines, whatever is on them" {
@@ -223,6 +225,6 @@ test "a bad header or field, or a skipped row, is named before units that are in
 test "numbers in a preamble don't hide the units below them" {
   expect after("156.6,28.5,1\nUnit,K", "t,T,q\n0,20,0") fails Rejection.units_in_doubt(
     2,
-    "--temperature-unit",
+    :temperature,
   )
 }

@@ -1,8 +1,8 @@
 // The limits of integration, and the window of a file's rows that they choose.
-import ./columns { TemperatureUnit }
 import ./rejection { Rejection }
 import ./rounding
 import ./sample { Sample }
+import ./units { TemperatureUnit }
 
 // Two temperatures, in kelvins.
 pub type Limits { pub readonly from: F64, pub readonly to: F64 }

@@ -2,7 +2,6 @@
 import cli
 import io
 import system
-import ./columns { TemperatureUnit, TimeUnit, Units }
 import ./export { LineCount }
 import ./integrate { Baseline, Noise }
 import ./limits { Choice }
@@ -12,6 +11,7 @@ import ./report
 import ./run { Run }
 import ./screening { HeatTolerance, Outcome, Screened, is_stray, screen }
 import ./series { Series }
+import ./units { TemperatureUnit, TimeUnit, Units }
 
 // Fits reaction models to DSC curves that were measured at several heating rates.
 data Options {
@@ -62,10 +62,10 @@ fn load(file: cli.File, options: Options, choice: Choice) -> Run {
   claim if succeeds { last Run.new returned run and identical(result, run) }
 
   contents = io.read(file.path()) catch e { fail Rejection.unreadable("{e.reason}") }
-  units = Units { time: options.time_unit, temperature: options.temperature_unit }
+  given = Units { time: options.time_unit, temperature: options.temperature_unit }
   text = export.decode(export.after_preamble(contents, options.skip_lines))
   preamble = export.decode(export.preamble_of(contents, options.skip_lines))
-  rows = export.parse(text, units, options.skip_lines, preamble)
+  rows = export.parse(text, given, options.skip_lines, preamble)
   used = if choice.limits_of(file.text()) is some(limits) { limits.window(rows) } else { rows[..] }
   Run(file.text(), used, options.baseline, options.noise)
 }

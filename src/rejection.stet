@@ -1,6 +1,7 @@
 // The reasons for which a run is set aside. Lines and fields are counted from 1.
 import printf
 import ./numbers { rough_text, value_text }
+import ./units { Dimension }
 
 pub type Rejection =
   | unreadable(reason: Text)
@@ -12,7 +13,7 @@ pub type Rejection =
   | missing_field(line: Int, field: Int)
   | not_a_number(line: Int, field: Int, found: Text)
   | extra_field(line: Int, expected: Int)
-  | units_in_doubt(line: Int, option: Text)
+  | units_in_doubt(line: Int, dimension: Dimension)
   | misses_limits
   | too_few_rows(needed: Int)
   | below_absolute_zero(line: Int)
@@ -40,7 +41,8 @@ pub fn Rejection.message(self) -> Text {
     :missing_field(line, field) => "line {line}: field {field} is missing"
     :not_a_number(line, field, found) => "line {line}: field {field} isn't a number: \"{found}\""
     :extra_field(line, expected) => "line {line}: there are more than {expected} fields"
-    :units_in_doubt(line, option) => "line {line}: its units are in doubt, so give {option}"
+    :units_in_doubt(line, dimension) =>
+      "line {line}: its units are in doubt, so give {dimension.option}"
     :misses_limits => "it doesn't heat through its limits"
     :too_few_rows(needed) => "it has fewer than {needed} rows"
     :below_absolute_zero(line) => "line {line}: the temperature isn't above absolute zero"
