@@ -1,10 +1,9 @@
 // Reads the text that a calorimeter exports.
 import ./columns { Columns }
 import ./doubts { check_units, leaves_no_doubt, names_first_doubt }
+import ./preamble { LineCount, check_preamble, looks_like_row, names_first_skipped_row }
 import ./rejection { Rejection }
-import ./rows {
-  Row, Separator, fields_of, has_no_number, is_header, is_row, separator_of, table_of,
-}
+import ./rows { Row, Separator, fields_of, has_no_number, is_header, separator_of, table_of }
 import ./sample { Sample }
 import ./units { Units }
 
@@ -37,54 +36,6 @@ fn read_numbers(fields: [Str], width: Size, line: Int) -> List<F64> {
 
   if fields.size > width { fail Rejection.extra_field(line, width) }
   numbers
-}
-
-pub type LineCount = Int where it >= 0, "has to be 0 or more"
-
-spec fn line_ends(bytes: [u8]) -> Int { bytes.count(byte => byte == '\n') }
-
-// Returns what follows the first `skipped` lines. It takes bytes, so that a preamble in Latin-1
-// doesn't decide the encoding of the rest.
-pub fn after_preamble(contents: [u8], skipped: LineCount) -> [u8] {
-  spec start = contents.size - result.size
-
-  // Only the beginning is cut off, and without a preamble nothing is.
-  claim start >= 0 and result == contents[start..]
-  claim if skipped == 0 { result == contents }
-
-  // What's cut off is just that many whole lines, or else all of a file that has fewer.
-  claim if line_ends(contents) >= skipped {
-    line_ends(contents[..start]) == skipped and (start == 0 or contents[start - 1] == '\n')
-  } else {
-    result.is_empty()
-  }
-
-  var rest = contents
-  for _ in 0..skipped {
-    end = rest.find('\n') else return []
-    rest = rest[end + 1..]
-  }
-
-  rest
-}
-
-pub fn preamble_of(contents: [u8], skipped: LineCount) -> [u8] {
-  claim result + after_preamble(contents, skipped) == contents
-
-  contents[..contents.size - after_preamble(contents, skipped).size]
-}
-
-// Whatever a preamble says, none of it is left in the rest, and nothing after it is lost.
-pub proof fn preamble_leaves_no_trace(preamble: [u8], rest: [u8], skipped: LineCount) {
-  require preamble.size + rest.size <= Size.max_items()
-  require line_ends(preamble) == skipped
-  require preamble.is_empty() or preamble[preamble.size - 1] == '\n'
-  claim after_preamble(preamble + rest, skipped) == rest
-}
-
-// Instruments often write their degree signs in Latin-1.
-pub fn decode(contents: [u8]) -> Text {
-  if contents.utf8() is some(text) { text } else { Text.from_latin1(contents) }
 }
 
 spec fn is_sound(fields: [Str], layout: Columns) -> Bool {
@@ -155,30 +106,6 @@ fn renumbered(rows: [Row], skipped: LineCount) -> List<Row> {
   }
 
   rows.map(row => Row { ..row, line: skipped + row.line })
-}
-
-// A row may have a bad field, so it's known by its first number, or else by its other two. If no
-// row is left to give the separator, the line's own is used.
-fn looks_like_row(text: Str, first: Row?) -> Bool {
-  fields = separator_of(first?.text else text).fields(text)
-  is_number = fields.map(field => field.to_float() is not none)
-  is_row(text) and is_number is [true, ..] | [_, true, true]
-}
-
-fn check_preamble(lines: [Str], first: Row?) {
-  claim succeeds == every text in lines { not looks_like_row(text, first) }
-  claim if fails reason { names_first_skipped_row(reason, lines, first) }
-
-  if lines.find_where(text => looks_like_row(text, first)) is some(index) {
-    fail Rejection.row_skipped(index + 1)
-  }
-}
-
-spec fn names_first_skipped_row(reason: Rejection, lines: [Str], first: Row?) -> Bool {
-  reason is :row_skipped(line)
-    and 1 <= line <= lines.size
-    and looks_like_row(lines[line - 1], first)
-    and every i in 0..line - 1 { not looks_like_row(lines[i], first) }
 }
 
 spec fn layout_of(first: Row, given: Units) -> Columns fails Rejection {

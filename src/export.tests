@@ -1,3 +1,4 @@
+import ./preamble { after_preamble, decode }
 import ./units { TemperatureUnit, TimeUnit }
 
 fn read_rows(text: Str) -> List<Sample> { parse(text, Units {}) }
@@ -27,7 +28,6 @@ test "a field that isn't a finite number rejects the run" {
 
 expect read_rows("0,20,0\n#N/A,30,0") fails Rejection.not_a_number(2, 1, "#N/A")
 expect read_rows("0,20,0\n1,30,0,5") fails Rejection.extra_field(2, 3)
-expect decode([0xb0, 'C']) == "°C" and decode("°C") == "°C"
 
 test "a header sets the order, the units and the number of fields" {
   header = "Heat Flow (mW),Time (s),Mass (mg),Temperature (K)"
@@ -156,21 +156,6 @@ test "only the last comment that names every quantity counts, and only for want 
   written += [first_row] + after.map(comment => "# {comment.text}") + [last_row]
   meant += [first_row] + after.map(_ => Text("")) + [last_row]
   expect outcome(written, given) == outcome(meant, given)
-}
-
-test "a preamble is its first lines, whatever is on them" {
-  contents = "Sample,resin\r\n\n# sealed\rpan\n0,20,0"
-  expect after_preamble(contents, 0) == contents.bytes
-  expect after_preamble(contents, 1) == "\n# sealed\rpan\n0,20,0".bytes
-  expect after_preamble(contents, 3) == "0,20,0".bytes
-  expect after_preamble(contents, each(4, 5, Int.max_value())).is_empty()
-  expect after_preamble(each("", "Run aborted", "Run aborted\n"), 1).is_empty()
-}
-
-test "any preamble is skipped, and nothing after it" (preamble: List<List<u8>>, rest: List<u8>) {
-  ending = each("\n", "\r\n")
-  lines = preamble.map(line => concat([line.replace("\n", ""), ending]))
-  expect after_preamble(concat([lines.join(""), rest]), preamble.size) == rest
 }
 
 test "rows and faults after a preamble have the file's line numbers" {

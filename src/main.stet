@@ -2,9 +2,10 @@
 import cli
 import io
 import system
-import ./export { LineCount }
+import ./export
 import ./integrate { Baseline, Noise }
 import ./limits { Choice }
+import ./preamble { LineCount, after_preamble, decode, preamble_of }
 import ./ranking
 import ./rejection { Rejection, SetAside }
 import ./report
@@ -48,8 +49,8 @@ fn load(file: cli.File, options: Options, choice: Choice) -> Run {
   claim before export.parse(text, _, skipped, preamble) {
     last io.read returned stored
       and skipped == options.skip_lines
-      and text == export.decode(export.after_preamble(stored, skipped))
-      and preamble == export.decode(export.preamble_of(stored, skipped))
+      and text == decode(after_preamble(stored, skipped))
+      and preamble == decode(preamble_of(stored, skipped))
   }
 
   claim before Run.new(_, samples, _, _) {
@@ -63,8 +64,8 @@ fn load(file: cli.File, options: Options, choice: Choice) -> Run {
 
   contents = io.read(file.path()) catch e { fail Rejection.unreadable("{e.reason}") }
   given = Units { time: options.time_unit, temperature: options.temperature_unit }
-  text = export.decode(export.after_preamble(contents, options.skip_lines))
-  preamble = export.decode(export.preamble_of(contents, options.skip_lines))
+  text = decode(after_preamble(contents, options.skip_lines))
+  preamble = decode(preamble_of(contents, options.skip_lines))
   rows = export.parse(text, given, options.skip_lines, preamble)
   used = if choice.limits_of(file.text()) is some(limits) { limits.window(rows) } else { rows[..] }
   Run(file.text(), used, options.baseline, options.noise)
