@@ -1,7 +1,7 @@
-// Reads the text that a calorimeter exports.
+// Reads the text that a calorimeter exports into samples, and names the first fault in it.
 import ./columns { Columns }
 import ./doubts { check_units, leaves_no_doubt, names_first_doubt }
-import ./preamble { LineCount, check_preamble, looks_like_row, names_first_skipped_row }
+import ./preamble { Parts, check_preamble, looks_like_row, names_first_skipped_row }
 import ./rejection { Rejection }
 import ./rows { Row, Separator, fields_of, has_no_number, is_header, separator_of, table_of }
 import ./sample { Sample }
@@ -98,16 +98,6 @@ fn read_samples(rows: [Row], separator: Separator, layout: Columns) -> List<Samp
   rows.map(row => read_sample(separator.fields(row.text), layout, row.line))
 }
 
-// Gives the rows the file's own line numbers, if it has `skipped` lines before their text.
-fn renumbered(rows: [Row], skipped: LineCount) -> List<Row> {
-  claim result.size == rows.size
-  claim every i, row in rows {
-    result[i].line == skipped + row.line and result[i].text == row.text
-  }
-
-  rows.map(row => Row { ..row, line: skipped + row.line })
-}
-
 spec fn layout_of(first: Row, given: Units) -> Columns fails Rejection {
   if is_header(first) {
     columns.from_header(fields_of(first, first), first.line, given)
@@ -117,10 +107,10 @@ spec fn layout_of(first: Row, given: Units) -> Columns fails Rejection {
 }
 
 // The first row is a header if it has no number in it. It then has to name the columns, so a
-// spoiled row can't pass for one. In its file, the text comes after the `skipped` lines of
-// `preamble`.
-pub fn parse(text: Str, given: Units, skipped: LineCount = 0, preamble: Str = "") -> List<Sample> {
-  spec all_rows = renumbered(table_of(text.lines()), skipped)
+// spoiled row can't pass for one.
+pub fn parse(file: Parts, given: Units) -> List<Sample> {
+  spec all_lines = file.preamble.lines() + file.rest.lines()
+  spec all_rows = table_of(all_lines, file.preamble.lines().size)
   spec data_rows = if all_rows.size > 0 and is_header(all_rows[0]) {
     all_rows[1..]
   } else {
@@ -129,9 +119,9 @@ pub fn parse(text: Str, given: Units, skipped: LineCount = 0, preamble: Str = ""
 
   // Unless a header follows it, a row in the preamble rejects the run, and the first is named.
   spec skips_a_row = not (all_rows.size > 0 and is_header(all_rows[0]))
-    and any line in preamble.lines() { looks_like_row(line, all_rows.first()) }
+    and any line in file.preamble.lines() { looks_like_row(line, all_rows.first()) }
   claim if skips_a_row {
-    fails reason and names_first_skipped_row(reason, preamble.lines(), all_rows.first())
+    fails reason and names_first_skipped_row(reason, file.preamble.lines(), all_rows.first())
   }
 
   // Every row but a header becomes a sample, with its own line and numbers.
@@ -143,12 +133,7 @@ pub fn parse(text: Str, given: Units, skipped: LineCount = 0, preamble: Str = ""
   }
 
   // No line above the first row of numbers states seconds or kelvins that would be ignored.
-  spec above = if data_rows.size > 0 {
-    preamble.lines() + text.lines()[..data_rows[0].line - skipped - 1]
-  } else {
-    []
-  }
-
+  spec above = if data_rows.size > 0 { all_lines[..data_rows[0].line - 1] } else { [] }
   claim if succeeds and all_rows.size > 0 {
     layout_of(all_rows[0], given) returns layout
       and leaves_no_doubt(above, separator_of(all_rows[0].text), layout.units)
@@ -160,10 +145,11 @@ pub fn parse(text: Str, given: Units, skipped: LineCount = 0, preamble: Str = ""
       or names_first_doubt(reason, above, separator_of(all_rows[0].text), layout.units)
   }
 
-  lines = text.lines()
-  rows = renumbered(table_of(lines), skipped)
+  skipped = file.preamble.lines()
+  lines = skipped + file.rest.lines()
+  rows = table_of(lines, skipped.size)
   has_header = rows.size > 0 and has_no_number(rows[0])
-  if not has_header { check_preamble(preamble.lines(), rows.first()) }
+  if not has_header { check_preamble(skipped, rows.first()) }
 
   first = rows.first() else return []
   separator = separator_of(first.text)
@@ -175,9 +161,6 @@ pub fn parse(text: Str, given: Units, skipped: LineCount = 0, preamble: Str = ""
 
   body = if has_header { rows[1..] } else { rows[..] }
   samples = read_samples(body, separator, layout)
-  if body.first() is some(row) {
-    check_units(preamble.lines() + lines[..row.line - skipped - 1], separator, layout.units)
-  }
-
+  if body.first() is some(row) { check_units(lines[..row.line - 1], separator, layout.units) }
   samples
 }

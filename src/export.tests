@@ -1,7 +1,9 @@
-import ./preamble { after_preamble, decode }
+import ./preamble { split }
 import ./units { TemperatureUnit, TimeUnit }
 
-fn read_rows(text: Str) -> List<Sample> { parse(text, Units {}) }
+fn read_rows(text: Str) -> List<Sample> { parse(Parts { rest: text }, Units {}) }
+
+fn after(preamble: Str, rest: Str) -> List<Sample> { parse(Parts { preamble, rest }, Units {}) }
 
 test "columns may be separated by commas, semicolons, tabs or spaces" {
   row = each("2,0,-1.5", " 2 ; 0 ; -1.5", "2\t0\t-15e-1", "  2   0  -1.5 ", `"2","0","-1.5"`)
@@ -108,7 +110,7 @@ test "an export is read back as it was written" (
     })
   }
 
-  expect parse(lines.join(each("\n", "\r\n")), given) == expected
+  expect parse(Parts { rest: lines.join(each("\n", "\r\n")) }, given) == expected
 }
 
 test "a first row with a number in it is never a header" {
@@ -131,7 +133,8 @@ table Comment  | text: Str                                    | names_all: Bool 
 }
 
 fn outcome(lines: [Text], given: Units) -> Text {
-  "{parse(lines.join("\n"), given)}" catch rejection { rejection.message() }
+  file = Parts { rest: lines.join("\n") }
+  "{parse(file, given)}" catch rejection { rejection.message() }
 }
 
 test "only the last comment that names every quantity counts, and only for want of a header" (
@@ -159,24 +162,25 @@ test "only the last comment that names every quantity counts, and only for want 
 }
 
 test "rows and faults after a preamble have the file's line numbers" {
-  expect parse("t,T,q\n0,20,0\n\n1,30,0", Units {}, 4).map(sample => sample.line) == [6, 8]
-  expect parse("0,20,0\n1,,0", Units {}, 4) fails Rejection.missing_field(6, 2)
-  expect parse("\nPan,sealed", Units {}, 4) fails Rejection.missing_column(6, "time")
-  expect parse("# t,T (F),q\n0,20,0", Units {}, 4) fails Rejection.unknown_unit(5, "T (F)")
-  expect parse("", Units {}, Int.max_value()).is_empty()
+  four_lines = "Sample,resin\r\n\n# sealed\rpan\nMass,5.2\n"
+  expect after(four_lines, "t,T,q\n0,20,0\n\n1,30,0").map(sample => sample.line) == [6, 8]
+  expect after(four_lines, "0,20,0\n1,,0") fails Rejection.missing_field(6, 2)
+  expect after(four_lines, "\nPan,sealed") fails Rejection.missing_column(6, "time")
+  expect after(four_lines, "# t,T (F),q\n0,20,0") fails Rejection.unknown_unit(5, "T (F)")
+  expect parse(split("", Int.max_value()), Units {}).is_empty()
 }
 
 test "no preamble changes a sample, but for its line" (lines: List<List<u8>>) {
-  head = each("", "DSC,Time (s),Temperature (℃)\n", "# T (K),t,q\n")
+  with_units = "DSC,Time (s),Temperature (℃)\n"
+  head = each("", with_units, "# T (K),t,q\n")
   text = "{head}0,100,0\n\n2,120,1\n"
-  preamble = lines.map(line => concat([line.replace("\n", ""), "\n"])).join("")
-  rest = decode(after_preamble(concat([preamble, text]), lines.size))
-  expect parse(rest, Units {}, lines.size)
-    == read_rows(text).map(sample => Sample { ..sample, line: sample.line + lines.size })
-}
+  bytes = lines.map(line => concat([line.replace("\n", ""), "\n"])).join("")
+  file = split(concat([bytes, text]), lines.size)
+  moved = read_rows(text).map(sample => Sample { ..sample, line: sample.line + lines.size })
+  expect after("\n".repeat(file.preamble.lines().size), file.rest) == moved
 
-fn after(preamble: Str, text: Str) -> List<Sample> {
-  parse(text, Units {}, preamble.lines().size, preamble)
+  // Without this header, a row or a unit in the drawn lines could set the run aside.
+  if head == with_units { expect parse(file, Units {}) == moved }
 }
 
 test "a skipped line is a row if it begins with a number, or ends with two of just three" {

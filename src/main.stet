@@ -5,7 +5,7 @@ import system
 import ./export
 import ./integrate { Baseline, Noise }
 import ./limits { Choice }
-import ./preamble { LineCount, after_preamble, decode, preamble_of }
+import ./preamble { LineCount }
 import ./ranking
 import ./rejection { Rejection, SetAside }
 import ./report
@@ -46,11 +46,8 @@ fn load(file: cli.File, options: Options, choice: Choice) -> Run {
   claim if succeeds { result.name == file.text() }
 
   // All that follows the preamble is read first. From there on, its window is the run.
-  claim before export.parse(text, _, skipped, preamble) {
-    last io.read returned stored
-      and skipped == options.skip_lines
-      and text == decode(after_preamble(stored, skipped))
-      and preamble == decode(preamble_of(stored, skipped))
+  claim before export.parse(parts, _) {
+    last io.read returned stored and parts == preamble.split(stored, options.skip_lines)
   }
 
   claim before Run.new(_, samples, _, _) {
@@ -64,9 +61,7 @@ fn load(file: cli.File, options: Options, choice: Choice) -> Run {
 
   contents = io.read(file.path()) catch e { fail Rejection.unreadable("{e.reason}") }
   given = Units { time: options.time_unit, temperature: options.temperature_unit }
-  text = decode(after_preamble(contents, options.skip_lines))
-  preamble = decode(preamble_of(contents, options.skip_lines))
-  rows = export.parse(text, given, options.skip_lines, preamble)
+  rows = export.parse(preamble.split(contents, options.skip_lines), given)
   used = if choice.limits_of(file.text()) is some(limits) { limits.window(rows) } else { rows[..] }
   Run(file.text(), used, options.baseline, options.noise)
 }

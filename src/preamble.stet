@@ -6,9 +6,11 @@ pub type LineCount = Int where it >= 0, "has to be 0 or more"
 
 spec fn line_ends(bytes: [u8]) -> Int { bytes.count(byte => byte == '\n') }
 
+spec fn is_whole_lines(bytes: [u8]) -> Bool { bytes.is_empty() or bytes[bytes.size - 1] == '\n' }
+
 // Returns what follows the first `skipped` lines. It takes bytes, so that a preamble in Latin-1
 // doesn't decide the encoding of the rest.
-pub fn after_preamble(contents: [u8], skipped: LineCount) -> [u8] {
+fn after_preamble(contents: [u8], skipped: LineCount) -> [u8] {
   spec start = contents.size - result.size
 
   // Only the beginning is cut off, and without a preamble nothing is.
@@ -31,12 +33,6 @@ pub fn after_preamble(contents: [u8], skipped: LineCount) -> [u8] {
   rest
 }
 
-pub fn preamble_of(contents: [u8], skipped: LineCount) -> [u8] {
-  claim result + after_preamble(contents, skipped) == contents
-
-  contents[..contents.size - after_preamble(contents, skipped).size]
-}
-
 // Whatever a preamble says, none of it is left in the rest, and nothing after it is lost.
 pub proof fn preamble_leaves_no_trace(preamble: [u8], rest: [u8], skipped: LineCount) {
   require preamble.size + rest.size <= Size.max_items()
@@ -46,8 +42,36 @@ pub proof fn preamble_leaves_no_trace(preamble: [u8], rest: [u8], skipped: LineC
 }
 
 // Instruments often write their degree signs in Latin-1.
-pub fn decode(contents: [u8]) -> Text {
+fn decode(contents: [u8]) -> Text {
+  claim line_ends(result.bytes) == line_ends(contents)
+  claim if is_whole_lines(contents) { is_whole_lines(result.bytes) }
+
   if contents.utf8() is some(text) { text } else { Text.from_latin1(contents) }
+}
+
+proof fn one_line_for_each_end(bytes: [u8]) {
+  require is_whole_lines(bytes)
+  claim bytes.line_list().size == line_ends(bytes)
+  decreases bytes.size
+
+  if bytes.size > 0 { one_line_for_each_end(bytes[bytes.find_or_end('\n') + 1..]) }
+}
+
+// A file's text. Its lines are those of the preamble, and then those of the rest.
+pub data Parts { preamble: Text = "", rest: Text }
+
+pub fn split(contents: [u8], skipped: LineCount) -> Parts {
+  spec after = after_preamble(contents, skipped)
+  claim result.preamble == decode(contents[..contents.size - after.size])
+  claim result.rest == decode(after)
+
+  // Decoding neither adds a line nor loses one, so the rest keeps the file's line numbers.
+  claim if line_ends(contents) >= skipped { result.preamble.lines().size == skipped }
+
+  rest = after_preamble(contents, skipped)
+  preamble = decode(contents[..contents.size - rest.size])
+  proof if line_ends(contents) >= skipped { one_line_for_each_end(preamble.bytes) }
+  Parts { preamble, rest: decode(rest) }
 }
 
 // A row may have a bad field, so it's known by its first number, or else by its other two. If no

@@ -14,3 +14,8 @@ test "any preamble is skipped, and nothing after it" (preamble: List<List<u8>>, 
   lines = preamble.map(line => concat([line.replace("\n", ""), ending]))
   expect after_preamble(concat([lines.join(""), rest]), preamble.size) == rest
 }
+
+test "a preamble and the rest are each decoded by themselves" {
+  expect split(concat([[0xb5], "g\n°C"]), 1) == Parts { preamble: "µg\n", rest: "°C" }
+  expect split(concat(["µg\n", [0xb0], "C"]), 1) == Parts { preamble: "µg\n", rest: "°C" }
+}

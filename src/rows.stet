@@ -10,23 +10,24 @@ pub fn is_row(text: Str) -> Bool {
   not (text.trim_chars(" ").is_empty() or text == "#" or text.starts_with("# "))
 }
 
-fn rows_of(lines: [Str]) -> List<Row> {
-  claim every index, text in lines {
-    if is_row(text) {
-      any row in result { row.line == index + 1 and row.text == text }
+// `lines` are all of a file's, and the first `skipped` of them are its preamble.
+fn rows_of(lines: [Str], skipped: Size) -> List<Row> {
+  claim every index in skipped..lines.size {
+    if is_row(lines[index]) {
+      any row in result { row.line == index + 1 and row.text == lines[index] }
     }
   }
 
   // There are no other rows, and each comes once, in the file's order.
   claim every row in result {
-    1 <= row.line <= lines.size and row.text == lines[row.line - 1] and is_row(row.text)
+    skipped < row.line <= lines.size and row.text == lines[row.line - 1] and is_row(row.text)
   }
 
   claim every i in 1..result.size { result[i - 1].line < result[i].line }
 
   var rows = List<Row>()
-  for index, text in lines {
-    if is_row(text) { rows.push(Row { line: index + 1, text }) }
+  for index in skipped..lines.size {
+    if is_row(lines[index]) { rows.push(Row { line: index + 1, text: lines[index] }) }
   }
 
   rows
@@ -71,19 +72,19 @@ pub fn has_no_number(row: Row) -> Bool {
   separator_of(row.text).fields(row.text).all(field => field.to_float() is none)
 }
 
-// Returns the rows. If they have no header, they're led by the last comment before them that names
-// every quantity, without its #.
-pub fn table_of(lines: [Str]) -> List<Row> {
-  spec written = rows_of(lines)
+// Returns the rows after the first `skipped` lines. If they have no header, they're led by the last
+// comment between the preamble and them that names every quantity, without its #.
+pub fn table_of(lines: [Str], skipped: Size) -> List<Row> {
+  spec written = rows_of(lines, skipped)
   spec has_header_in_comment = written.size > 0
     and not is_header(written[0])
-    and any i in 0..written[0].line - 1 { columns.names_every_quantity(lines[i]) }
+    and any i in skipped..written[0].line - 1 { columns.names_every_quantity(lines[i]) }
 
   claim if not has_header_in_comment { result == written }
   claim if has_header_in_comment {
     result.size == written.size + 1
       and result[1..] == written
-      and 1 <= result[0].line < written[0].line
+      and skipped < result[0].line < written[0].line
       and result[0].text == lines[result[0].line - 1].trim_prefix("#")
       and columns.names_every_quantity(lines[result[0].line - 1])
       and every i in result[0].line..written[0].line - 1 {
@@ -91,11 +92,12 @@ pub fn table_of(lines: [Str]) -> List<Row> {
       }
   }
 
-  var rows = rows_of(lines)
+  var rows = rows_of(lines, skipped)
   if rows.is_empty() or has_no_number(rows[0]) { return rows }
 
-  leading = lines[..rows[0].line - 1]
-  if leading.find_last_where(text => columns.names_every_quantity(text)) is some(index) {
+  leading = lines[skipped..rows[0].line - 1]
+  if leading.find_last_where(text => columns.names_every_quantity(text)) is some(offset) {
+    index = skipped + offset
     rows.insert(0, Row { line: index + 1, text: lines[index].trim_prefix("#") })
   }
 
