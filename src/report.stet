@@ -67,9 +67,9 @@ fn ranking_section(series: Series, ranking: Ranking) -> Text {
   for run in series.runs { heading.push("{rate_text(run.rate)} K/min") }
   rows = List.filled_by(ranking.fits.size, i => ranking_row(i + 1, ranking.fits[i]))
 
-  var text = "Ranking, by the RMS residual of conversion\n{columns(heading, rows, [1])}"
-  for model in ranking.unfitted { text += "{model.code} can't be evaluated on these runs\n" }
-  text
+  ranked = columns(heading, rows, [1])
+  notes = ranking.unfitted.map(model => "{model.code} can't be evaluated on these runs\n")
+  "Ranking, by the RMS residual of conversion\n{ranked}{notes.join("")}"
 }
 
 fn estimate_row(estimate: Estimate) -> List<Text> {
