@@ -49,14 +49,6 @@ fn decode(contents: [u8]) -> Text {
   if contents.utf8() is some(text) { text } else { Text.from_latin1(contents) }
 }
 
-proof fn one_line_for_each_end(bytes: [u8]) {
-  require is_whole_lines(bytes)
-  claim bytes.line_list().size == line_ends(bytes)
-  decreases bytes.size
-
-  if bytes.size > 0 { one_line_for_each_end(bytes[bytes.find_or_end('\n') + 1..]) }
-}
-
 // A file's text. Its lines are those of the preamble, and then those of the rest.
 pub data Parts { preamble: Text = "", rest: Text }
 
@@ -70,7 +62,6 @@ pub fn split(contents: [u8], skipped: LineCount) -> Parts {
 
   rest = after_preamble(contents, skipped)
   preamble = decode(contents[..contents.size - rest.size])
-  proof if line_ends(contents) >= skipped { one_line_for_each_end(preamble.bytes) }
   Parts { preamble, rest: decode(rest) }
 }
 
