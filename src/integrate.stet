@@ -125,16 +125,20 @@ fn heat_of_rows(extent: Extent, samples: [Sample], heights: [F64]) -> F64 {
   running_areas(samples, only_rows(extent, heights))[samples.size - 1]
 }
 
-// Returns the area up to each row, by the trapezoid rule.
-fn running_areas(samples: [Sample], heights: [F64]) -> List<F64> {
-  require samples.size > 0
+// Returns the area up to each row, by the trapezoid rule. Each area takes the place of its row's
+// height, since making another list for each sum slows a long run down.
+fn running_areas(samples: [Sample], take heights: List<F64>) -> List<F64> {
+  require samples.size > 0 and heights.size == samples.size
 
   claim result.size == samples.size and result[0] == 0.0
 
-  var areas = List.filled(samples.size, 0.0), total = 0.0
+  var earlier = heights[0], areas = heights, total = 0.0
+  areas[0] = 0.0
   for i in 1..samples.size {
-    total += (heights[i - 1] + heights[i]) / 2.0 * (samples[i].seconds - samples[i - 1].seconds)
+    height = areas[i]
+    total += (earlier + height) / 2.0 * (samples[i].seconds - samples[i - 1].seconds)
     areas[i] = total
+    earlier = height
   }
 
   areas
