@@ -19,11 +19,11 @@
 
 ### Options
 - `--skip-lines` takes decimal digits, with or without a sign, so `5.0` and `1e1` are refused. So is a number that doesn't fit in 64 bits, as out of range.
-- A limit's `C` or `K` is a capital, with no space before it. Two `--limits` for the same runs are refused even if they agree.
+- `--limits` is refused if a limit is missing, malformed or not above absolute zero, if FROM isn't below TO, if FILE isn't one of the files, or if there are two for the same runs, even if they agree. A limit's `C` or `K` is a capital, with no space before it. FILE is spelled as in the list of files, and ends at the last `=`.
 
 ### Files
 - Every row has as many fields as the header, or three if there's none. A column that isn't used has to be numeric too, and a decimal comma is non-numeric.
-- A preamble may hold any bytes, and what follows it may begin with a byte order mark. If no row follows it, each skipped line is split by its own separator, to see whether it's a row.
+- A preamble may hold any bytes, and what follows it may begin with a byte order mark. To see whether a skipped line is a row, it's split as the rows are, or by its own separator if no row follows. A comment is never a row, and a header in a comment counts as one that follows.
 - A first row with no number in it is a header. It has to name each quantity once: `time` or `t`; `temp…` or `T`; and `heat flow`, `DSC`, `HF` or `q`.
 - A comment names a quantity by those same words, so one in prose that has all three can set aside a file with no header. A file with no rows has no comment read.
 - A header's words may be in any alphabet, so `µs` and `秒` are unknown units, and `ΔT` isn't `T`. `℃` is `°C`.
@@ -38,7 +38,8 @@
 - A time that goes back, or a temperature that isn't above absolute zero, isn't a bad field, so it doesn't matter outside the window.
 - Only a run's first fault is reported. The order is: a skipped row; a bad header or field; units in doubt; not heating through its limits; too few rows, time and absolute zero; a jump; the rate; ending too cool for a linear baseline; heat and conversion; and being off its baseline, which names the first row if both ends are off. The heats are compared after that.
 - Runs that are set aside are named in the order of the files, whatever the reason. None counts as a repeat, even if it was set aside for its heat.
-- The median of an even number of steps in temperature is the mean of the middle two.
+- A jump is named by its later row. A run that spans less than 1 K has a rate of 0. If no row begins a ramp, or no time passes in it, the reason is that no ramp was found if the slope over all the rows is positive, and otherwise that this slope isn't.
+- The median of an even number of heats or steps is the mean of the middle two. That of the heats is found once, and not again after a run is set aside.
 
 ### Rounding
 - A number that misses a limit by no more than rounding is on it. For a temperature, that's 1e-9 K, so FROM isn't below TO in `0.2C:273.35K`. For a percentage, it's a billionth of the whole: the higher rate, the median heat, the heat without feet, or the peak's height. But a row is only on the limit of the noise within a billionth of that limit. A heat flow is on a linear baseline within floating-point rounding, and as much as the baseline changes in 1e-9 K.
