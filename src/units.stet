@@ -17,6 +17,10 @@ pub table Dimension | option: Str          | si_spellings: Str {
   temperature       | "--temperature-unit" | TemperatureUnit.kelvin.spellings
 }
 
+// A doubt asks for the option that settles it.
+claim Dimension.time.option == "--time-unit"
+  and Dimension.temperature.option == "--temperature-unit"
+
 // A unit is none if neither an option nor a header has given it.
 pub data Units { time: TimeUnit? = none, temperature: TemperatureUnit? = none }
 
